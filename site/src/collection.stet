@@ -1,0 +1,15 @@
+// The built-in words. They're read from words.txt when the page is built, so a misspelled tag
+// there stops the build.
+import ./words { Word, parse_word }
+
+const source: Str = embed "words.txt"
+
+// These are in alphabetical order, which is also how the date breaks a tie.
+pub const all_words: List<Word> = read_words(source)
+
+fn read_words(text: Str) -> List<Word> {
+  text.lines()
+    .filter(line => not line.is_blank() and not line.starts_with("#"))
+    .map(line => parse_word(line) else panic("words.txt has a bad line: {line}"))
+    .sorted_by(word => word.name)
+}
