@@ -13,3 +13,5 @@ fn read_words(text: Str) -> List<Word> {
     .map(line => parse_word(line) else panic("words.txt has a bad line: {line}"))
     .sorted_by(word => word.name)
 }
+
+pub fn named(name: Str) -> Word? { all_words.first_where(word => word.name == name) }

@@ -1,0 +1,71 @@
+// How the date scores a word. Every point is credited to one of the word's tags for a stated
+// reason, and a score is only ever the sum of those credits, so the explanation can't drift from
+// the choice.
+import ./rounds { Round }
+import ./tags { Tag }
+import ./words { Word }
+
+pub const strongest_link_factor = 3
+pub const enthusiasm_points = 3
+pub const most_hunch_points = 4
+
+pub type Side = yours | theirs
+
+pub type Reason =
+  | strongest_link(Side)  // The weightiest tag that's shared with that side's last word.
+  | link(Side)            // Any other tag that's shared with it.
+  | enthusiasm            // The date loves this tag.
+  | hunch(mentions: Int)  // This many of the player's words have had this tag.
+
+pub data Credit { tag: Tag, reason: Reason, points: Int }
+
+// All that the date may take into account. The word that the player is about to say isn't here.
+pub data Outlook { enthusiasms: List<Tag>, earlier: List<Round> }
+
+pub fn mentions(tag: Tag, rounds: [Round]) -> Int { rounds.count(round => round.yours.has(tag)) }
+
+// One mention could be chance. Each one after it makes the date a little surer.
+pub fn hunch_points(mention_count: Size) -> Int {
+  claim 0 <= result <= most_hunch_points
+  claim (result > 0) == (mention_count >= 2)
+
+  (mention_count - 1).clamp(0, most_hunch_points)
+}
+
+// The strongest link to each side counts extra, so that a word that's between the two beats one
+// that's merely very like either of them.
+fn links(word: Word, last: Word, side: Side) -> List<Credit> {
+  shared = word.tags.filter(tag => last.has(tag))
+  strongest = shared.max_by(tag => tag.kind.weight)
+  shared.map(tag => if tag == strongest {
+    Credit { tag, reason: :strongest_link(side), points: tag.kind.weight * strongest_link_factor }
+  } else {
+    Credit { tag, reason: :link(side), points: tag.kind.weight }
+  })
+}
+
+fn Outlook.links(self, word: Word) -> List<Credit> {
+  last = @earlier.last() else return []
+  links(word, last.yours, :yours) + links(word, last.theirs, :theirs)
+}
+
+fn Outlook.tilts(self, word: Word) -> List<Credit> {
+  word.tags
+    .filter(tag => @enthusiasms.has(tag))
+    .map(tag => Credit { tag, reason: :enthusiasm, points: enthusiasm_points })
+}
+
+fn Outlook.hunch(self, tag: Tag) -> Credit {
+  count = mentions(tag, @earlier)
+  Credit { tag, reason: :hunch(count), points: hunch_points(count) }
+}
+
+fn Outlook.hunches(self, word: Word) -> List<Credit> {
+  word.tags.map(tag => @hunch(tag)).filter(credit => credit.points > 0)
+}
+
+pub fn Outlook.credits(self, word: Word) -> List<Credit> {
+  @links(word) + @tilts(word) + @hunches(word)
+}
+
+pub fn Outlook.score(self, word: Word) -> Int { @credits(word).sum(credit => credit.points) }
