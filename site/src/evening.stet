@@ -1,0 +1,90 @@
+// One date, from the first word to the last. Its fields can only be changed here, and the claims
+// on the type hold the whole page to the rules of the game.
+import ./choosing { choose, is_best }
+import ./rounds { Round, was_said }
+import ./scoring { Outlook }
+import ./tags { Tag }
+import ./words { Word }
+
+pub type Refusal = evening_is_over | not_on_the_menu | already_said
+
+pub type Evening {
+  pub readonly menu: List<Word>,
+  pub readonly enthusiasms: List<Tag>,
+  pub readonly rounds: List<Round>,
+  // The word that the date has committed to for the coming round, or none once the evening is
+  // over. It's private, so no view can give it away.
+  sealed: Word?,
+}
+  // No word from an earlier round is said again, by either of them.
+  claim every at, round in @rounds {
+    not was_said(round.yours, @rounds[..at]) and not was_said(round.theirs, @rounds[..at])
+  }
+  // Each of the date's words had the highest score, going only by the rounds before it.
+  claim every at, round in @rounds {
+    is_best(round.theirs, @menu, Outlook { enthusiasms: @enthusiasms, earlier: @rounds[..at] })
+  }
+  claim if @sealed is some(word) {
+    is_best(word, @menu, Outlook { enthusiasms: @enthusiasms, earlier: @rounds })
+  }
+  claim every round in @rounds { @menu.has(round.yours) }
+  // A match is the end of the evening.
+  claim every at, round in @rounds {
+    if round.is_match() { at == @rounds.size - 1 and @sealed is none }
+  }
+
+pub fn Evening.new(take menu: List<Word>, take enthusiasms: List<Tag>) -> Evening {
+  claim result.rounds.is_empty() and result.is_over() == menu.is_empty()
+
+  sealed = choose(menu, Outlook { enthusiasms, earlier: [] })
+  Evening { menu, enthusiasms, rounds: [], sealed }
+}
+
+pub fn Evening.is_over(self) -> Bool { @sealed is none }
+
+pub fn Evening.is_matched(self) -> Bool { @rounds.last() is some(last) and last.is_match() }
+
+// What the date had to go on when choosing a word for the round at this position.
+pub fn Evening.outlook_before(self, at: Int) -> Outlook {
+  require 0 <= at <= @rounds.size
+
+  Outlook { enthusiasms: @enthusiasms, earlier: @rounds[..at] }
+}
+
+pub fn Evening.refusal_of(self, word: Word) -> Refusal? {
+  if @is_over() { return :evening_is_over }
+  if not @menu.has(word) { return :not_on_the_menu }
+  if was_said(word, @rounds) { return :already_said }
+  none
+}
+
+// Says the player's word and the sealed one together, and has the date seal the next.
+pub fn Evening.say(edit self, word: Word) {
+  claim succeeds == (not old @is_over() and @menu.has(word) and not was_said(word, old @rounds))
+  claim if fails { identical(self, old self) }
+  claim @menu == old @menu and @enthusiasms == old @enthusiasms
+  claim if succeeds and old @sealed is some(theirs) {
+    @rounds == old @rounds + [Round { yours: word, theirs }]
+  }
+
+  // The evening goes on until there's a match, or no word is left.
+  claim if succeeds {
+    @is_over() == (@is_matched() or every other in @menu { was_said(other, @rounds) })
+  }
+
+  if @refusal_of(word) is some(refusal) { fail refusal }
+  round = Round { yours: word, theirs: @sealed else panic("an open evening has a sealed word") }
+  @rounds.push(round)
+  @sealed = if round.is_match() {
+    none
+  } else {
+    choose(@menu, Outlook { enthusiasms: @enthusiasms, earlier: @rounds })
+  }
+}
+
+// Ends the evening without a match.
+pub fn Evening.leave(edit self) {
+  claim @is_over() and @rounds == old @rounds
+
+  @sealed = none
+}
