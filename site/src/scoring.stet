@@ -64,7 +64,25 @@ fn Outlook.hunches(self, word: Word) -> List<Credit> {
   word.tags.map(tag => @hunch(tag)).filter(credit => credit.points > 0)
 }
 
+// The reason that a credit gives is a fact about the evening so far.
+spec fn is_true(credit: Credit, outlook: Outlook) -> Bool {
+  match credit.reason {
+    :strongest_link(:yours) | :link(:yours) =>
+      outlook.earlier.last() is some(last) and last.yours.tags.has(credit.tag)
+    :strongest_link(:theirs) | :link(:theirs) =>
+      outlook.earlier.last() is some(last) and last.theirs.tags.has(credit.tag)
+    :enthusiasm => outlook.enthusiasms.has(credit.tag)
+    :hunch(count) =>
+      count >= 2 and count == outlook.earlier.count(round => round.yours.tags.has(credit.tag))
+  }
+}
+
 pub fn Outlook.credits(self, word: Word) -> List<Credit> {
+  // An explanation never names a tag that the word lacks, or gives a false reason.
+  claim every credit in result {
+    word.tags.has(credit.tag) and is_true(credit, self) and credit.points > 0
+  }
+
   @links(word) + @tilts(word) + @hunches(word)
 }
 
