@@ -1,0 +1,23 @@
+// The computers that you might meet. Looks say nothing about enthusiasms, which are drawn afresh
+// for each evening.
+import ./tags { Kind, Tag, tags_of }
+
+pub table Partner | title: Str | greeting: Str {
+  dot             | "Dot"      | "Hi! I'm Dot. Sorry about the fan, it does that when I'm nervous."
+  chip            | "Chip"     | "You must be my date. I'm Chip. I got here four hours early."
+  ada             | "Ada"      | "Hello, I'm Ada. I prepared 900 topics and have forgotten them all."
+  otto            | "Otto"     | "Good evening. Otto. I don't usually leave the desk."
+  pearl           | "Pearl"    | "I'm Pearl! Is it warm in here, or is that my power supply?"
+}
+
+pub fn Partner.next(self) -> Partner { Partner.all[(Int(self) + 1) % Partner.all.size] }
+
+pub fn random_partner() -> Partner { Partner.all[Random.below(Partner.all.size)] }
+
+// A date loves one place, one use, one color and one mood.
+pub fn random_enthusiasms() -> List<Tag> {
+  Kind.all.map(kind => {
+    choices = tags_of(kind)
+    choices[Random.below(choices.size)]
+  })
+}

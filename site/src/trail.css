@@ -1,0 +1,25 @@
+.trail {
+  display: flex;
+  flex-wrap: wrap;
+  gap: 0.5rem;
+  margin: 0;
+  padding: 0;
+  list-style: none;
+}
+
+li {
+  display: grid;
+  margin: 0;
+  padding: 0.4rem 0.7rem;
+  border-radius: 0.6rem;
+  background: rgb(255 255 255 / 0.07);
+  font-size: 0.78rem;
+  font-weight: 700;
+  letter-spacing: 0.04em;
+  line-height: 1.35;
+  text-align: center;
+}
+
+small {
+  font-weight: 400;
+}
