@@ -1,14 +1,19 @@
 // The page's state: who's across the table, how the evening is going, and what's being typed.
+import storage
 import ./collection { all_words }
 import ./evening { Evening, Refusal }
 import ./lookup { find_word }
 import ./partners { random_enthusiasms, random_partner }
+import ./saved { Saved }
 import ./words { Word }
 
 const beat = 400ms
 
-pub var partner = random_partner()
-pub var evening = Evening(all_words, random_enthusiasms())
+// Each tab has a date of its own, so two tabs can't talk over each other.
+live saved = storage.slot<Saved?>("evening", none, area: :tab)
+
+pub var partner = @saved.value?.partner else random_partner()
+pub var evening = @saved.value?.replay() else new_evening()
 pub var draft = ""
 pub var complaint: Text? = none
 
@@ -16,6 +21,14 @@ pub var complaint: Text? = none
 pub var countdown: Int? = none
 
 pub live drafted_word = find_word(all_words, @draft)
+
+task save {
+  restart on @partner, @evening
+
+  @saved.set(Saved.of(@partner, @evening))
+}
+
+fn new_evening() -> Evening { Evening(all_words, random_enthusiasms()) }
 
 pub fn set_draft(text: Str) {
   if @countdown is not none { return }
@@ -67,6 +80,6 @@ pub fn leave() {
 
 pub fn meet_someone_new() {
   @partner = @partner.next()
-  @evening = Evening(all_words, random_enthusiasms())
+  @evening = new_evening()
   set_draft("")
 }

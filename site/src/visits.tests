@@ -1,0 +1,19 @@
+// Steps that the page tests share.
+import json
+import test_tabs { BrowserTab, open_tab, wait }
+import ./saved { Saved }
+
+// Dot loves the cafe, waking, black and being busy, and so opens with COFFEE.
+pub fn meet_dot(take said: List<Text> = [], is_over: Bool = false) -> BrowserTab {
+  tab = open_tab("/")
+  saved = Saved { partner: :dot, enthusiasms: [:cafe, :waking, :black, :busy], said, is_over }
+  tab.store(:tab, "evening", json.encode(saved))
+  tab.reload()
+  tab
+}
+
+pub fn say(tab: BrowserTab, text: Str) {
+  tab.type("Your word", text)
+  tab.press_in("Your word", "enter")
+  wait(1500ms)
+}
