@@ -23,3 +23,10 @@ body {
 .theirs {
   color: light-dark(#b0234a, #ffa3b8);
 }
+
+@media (prefers-reduced-motion: reduce) {
+  * {
+    animation: none !important;
+    transition: none !important;
+  }
+}

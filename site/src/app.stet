@@ -1,3 +1,4 @@
+import ./scene { Scene }
 import ./tonight
 import ./trail { Trail }
 import ./word_form { WordForm }
@@ -13,7 +14,10 @@ view Page() {
       }
     </header>
     <main>
-      <Trail rounds={tonight.evening.rounds}/>
+      <div class="table-side">
+        <Scene/>
+        <Trail rounds={tonight.evening.rounds}/>
+      </div>
       if tonight.evening.is_over() {
         <button class="primary" on.click={tonight.meet_someone_new()}>"Another date"</button>
       } else {

@@ -36,3 +36,6 @@ pub table warmth(percent: Percent) -> Warmth {
   50..=99 => :hot
   else    => :same
 }
+
+// How far the smile has spread, from 0 to 1. It grows fastest at first, where most rounds fall.
+pub fn smile(percent: Percent) -> F64 { F64(percent * (300 - percent)) / 20_000.0 }

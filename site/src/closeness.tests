@@ -17,3 +17,8 @@ test "it doesn't matter who said which word" (one: u16, another: u16) {
 
 expect [0, 1, 24, 25, 49, 50, 99, 100].map(n => warmth(n).name).join(" ")
   == "cold cool cool warm warm hot hot same"
+
+test "a closer round always gets a bigger smile" {
+  expect smile(0) == 0.0 and smile(100) == 1.0
+  for percent in 0..100 { expect smile(percent) < smile(percent + 1) }
+}

@@ -64,6 +64,9 @@ pub action speak() {
   skip if running
 
   word = check_draft() else return
+
+  // On a phone the table may be off the screen, and the smile would be missed.
+  Window.scroll_into_view("scene")
   for count in [3, 2, 1] {
     @countdown = count
     await sleep(beat)

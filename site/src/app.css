@@ -1,0 +1,41 @@
+.restaurant {
+  max-width: 76rem;
+  min-height: 100dvh;
+  margin-inline: auto;
+  padding: 0 clamp(0.75rem, 3vw, 2rem) 2rem;
+  background: none;
+  color: #f8e9dd;
+}
+
+header {
+  display: flex;
+  align-items: center;
+  gap: 0.25rem;
+  min-height: 4.25rem;
+}
+
+h1 {
+  margin: 0 auto 0 0;
+  font-size: clamp(1.15rem, 3vw, 1.8rem);
+  font-style: italic;
+  font-weight: 500;
+}
+
+main {
+  display: grid;
+  grid-template-columns: minmax(0, 1.08fr) minmax(0, 1fr);
+  align-items: start;
+  gap: 1rem 1.75rem;
+  padding: 0;
+}
+
+.table-side {
+  display: grid;
+  gap: 0.9rem;
+}
+
+@media (width < 54rem) {
+  main {
+    grid-template-columns: minmax(0, 1fr);
+  }
+}

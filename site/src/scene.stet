@@ -1,0 +1,67 @@
+// The view across the table.
+import ./closeness { closeness }
+import ./portrait { Portrait, heart }
+import ./scenery { Backdrop, Table }
+import ./tonight
+import ./words { Word }
+
+pub view Scene() {
+  live rounds = tonight.evening.rounds
+  live last_closeness = @rounds.last().map(round => closeness(round))
+  live description = if @last_closeness is some(percent) {
+    "{tonight.partner.title} across the table, with a smile of {percent}%"
+  } else {
+    "{tonight.partner.title} across the table, looking nervous"
+  }
+
+  <div id="scene" class="scene">
+    <svg viewBox="0 0 640 460" role="img" aria-label={@description}>
+      <Backdrop/>
+      <g transform="translate(320 164)">
+        <Portrait
+          partner={tonight.partner}
+          closeness={@last_closeness}
+          is_counting={tonight.countdown is not none}
+        />
+      </g>
+      <Table round_count={@rounds.size}/>
+      if not tonight.evening.is_over() { <Envelope key={@rounds.size}/> }
+      if tonight.evening.is_matched() { <Hearts/> }
+    </svg>
+    if tonight.countdown is some(count) {
+      <p class="bubble yours" aria-hidden="true" key={count}>"{count}…"</p>
+      <p class="bubble theirs" aria-hidden="true" key={count}>"{count}…"</p>
+    } else if @rounds.last() is some(last) {
+      <p class="bubble yours"><Spoken speaker="You" word={last.yours}/></p>
+      <p class="bubble theirs"><Spoken speaker={tonight.partner.title} word={last.theirs}/></p>
+    }
+  </div>
+}
+
+view Spoken(speaker: Str, word: Word) {
+  <small>"{speaker} said"</small>
+  <span aria-hidden="true">"{word.picture} "</span>
+  <b>{word.shouted()}</b>
+}
+
+// The date's next word is lying on the table before the player has chosen.
+view Envelope() {
+  <g transform="translate(350 398) rotate(-4)">
+    <g class="envelope">
+      <rect x="-58" y="-33" width="120" height="72" rx="4" fill="rgb(90 40 30 / 0.16)"/>
+      <rect x="-60" y="-37" width="120" height="72" rx="4" fill="#fffdf8" stroke="#dcc6a8"/>
+      <path d="M-59 -35L0 -4L59 -35" fill="none" stroke="#dcc6a8" stroke-width="1.5"/>
+      <circle cy="-6" r="11" fill="#b0234a"/>
+      <path d={heart} transform="translate(0 -6) scale(0.55)" fill="#ffc9d4"/>
+      <text y="24">"{tonight.partner.title}'s next word"</text>
+    </g>
+  </g>
+}
+
+view Hearts() {
+  for at in 0..12 {
+    <g transform="translate({40 + at * 51} 350) scale({1.0 + F64(at % 3) * 0.4})">
+      <path class="rising" d={heart} style.animation-delay="{at * 7 % 12 * -300}ms"/>
+    </g>
+  }
+}

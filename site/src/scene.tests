@@ -1,0 +1,34 @@
+import test_tabs { css, wait }
+import ./visits { meet_dot, say }
+
+with test_tabs
+
+test "the bubbles count down, and then show who said what" {
+  tab = meet_dot()
+  expect tab.count(css(".bubble")) == 0
+  tab.type("Your word", "beach")
+  tab.press("enter")
+  wait(600ms)
+  expect tab.texts(css(".bubble")) == ["2…", "2…"]
+  wait(1s)
+  expect tab.texts(css(".bubble.yours b")) == ["BEACH"]
+  expect tab.texts(css(".bubble.theirs b")) == ["COFFEE"]
+}
+
+test "the smile follows the latest round, from a frown to a grin" {
+  tab = meet_dot()
+  expect tab.count(css(".mouth")) == 0
+  say(tab, "beach")
+  expect tab.attribute(css(".mouth"), "d") == "M-18.0 28.0Q0 20.0 18.0 28.0Q0 20.0 -18.0 28.0Z"
+  expect tab.count(css(".envelope")) == 1 and tab.count(css(".heart-eye")) == 0
+  say(tab, "pancake")
+  expect tab.attribute(css(".mouth"), "d") == "M-46.0 8.0Q0 90.0 46.0 8.0Q0 14.0 -46.0 8.0Z"
+  expect tab.count(css(".envelope")) == 0 and tab.count(css(".heart-eye")) == 2
+}
+
+// COCONUT and PANCAKE are 28% alike, which spreads the smile by 28 × 272 / 20,000, or 0.38.
+test "a near miss gets part of a smile" {
+  tab = meet_dot(said: ["beach", "coconut"])
+  expect tab.attribute(css(".mouth"), "d") == "M-28.7 20.4Q0 46.7 28.7 20.4Q0 32.6 -28.7 20.4Z"
+  expect tab.name_of(css(".scene > svg")) == "Dot across the table, with a smile of 28%"
+}
