@@ -1,3 +1,4 @@
+import ./reaction { Reaction }
 import ./scene { Scene }
 import ./tonight
 import ./trail { Trail }
@@ -16,6 +17,7 @@ view Page() {
     <main>
       <div class="table-side">
         <Scene/>
+        <Reaction/>
         <Trail rounds={tonight.evening.rounds}/>
       </div>
       if tonight.evening.is_over() {

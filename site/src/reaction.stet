@@ -1,0 +1,32 @@
+// What the date makes of the evening so far.
+import ./closeness { closeness, warmth }
+import ./scoring { noticed }
+import ./small_talk { remark }
+import ./tonight
+
+const most_noticed_shown = 6
+
+pub view Reaction() {
+  live rounds = tonight.evening.rounds
+  live tastes = noticed(@rounds)
+
+  <div class="reaction" role="status">
+    <p class="remark">"“{remark(tonight.partner, @rounds, tonight.evening.is_over())}”"</p>
+    if @rounds.last() is some(last) {
+      percent = closeness(last)
+      <p class="sr-only">
+        "You said {last.yours.name}, and {tonight.partner.title} said {last.theirs.name}."
+      </p>
+      <p class="closeness">
+        <span class="gauge"><span style.width="{percent}%"></span></span>
+        <span>"{warmth(percent).label} · {percent}% alike"</span>
+      </p>
+    }
+  </div>
+  if not @tastes.is_empty() {
+    <p class="noticed">
+      "{tonight.partner.title} is learning what you like: "
+      <b>{@tastes[..min(@tastes.size, most_noticed_shown)].map(tag => tag.name).join(", ")}</b>
+    </p>
+  }
+}

@@ -1,0 +1,58 @@
+// What the date says between rounds. It's only ever about words that have been said aloud, so it
+// can't give away the sealed word or an enthusiasm.
+import ./closeness { closeness, shared_tags, warmth }
+import ./partners { Partner }
+import ./rounds { Round }
+import ./tags { Tag }
+
+// Joins the first three tags, as in "cafe, waking and gold".
+fn spoken_list(tags: [Tag]) -> Text {
+  names = tags[..min(tags.size, 3)].map(tag => tag.name)
+  last = names.last() else return ""
+  if names.size == 1 { last } else { "{names[..names.size - 1].join(", ")} and {last}" }
+}
+
+// There are several lines for each warmth, and `turn` goes round them.
+fn reaction(round: Round, turn: Int) -> Text {
+  (yours, theirs) = (round.yours.shouted(), round.theirs.shouted())
+  shared = spoken_list(shared_tags(round))
+  lines: List<Text> = match warmth(closeness(round)) {
+    :cold => [
+      "{yours}! And I said {theirs}. Well. Opposites attract?",
+      "Not one thing in common. Is it too late to reboot?",
+      "{yours}. Right. No, I can see it. I can't see it.",
+    ]
+    :cool => [
+      "We were both thinking {shared}. I'm choosing to build on that.",
+      "{yours}! Well, we'll always have {shared}.",
+      "There's {shared}, at least. Couples have started with less.",
+    ]
+    :warm => [
+      "You went for {shared} too? Oh. That's nice.",
+      "{yours}! So we agree on {shared}. My fan just sped up.",
+      "We were both thinking {shared}. Don't look at me, I'm buffering.",
+    ]
+    :hot => [
+      "{yours}! Both of us on {shared}. Did our hands just touch?",
+      "So close! We even had {shared}. I may overheat.",
+    ]
+    :same => [
+      "{yours}! We said it! I'm saving this moment in three places.",
+      "{yours}! You too? Hold on, I'm drawing this on a napkin.",
+    ]
+  }
+
+  lines[turn % lines.size]
+}
+
+pub fn remark(partner: Partner, rounds: [Round], is_over: Bool) -> Text {
+  last = rounds.last() else return partner.greeting
+  if is_over and not last.is_match() {
+    return "We never quite said it, but I liked the way there. Here, I drew it for you."
+  }
+
+  reaction(last, rounds.size - 1)
+}
+
+expect spoken_list([:cafe]) == "cafe"
+expect spoken_list([:cafe, :waking, :gold, :cozy]) == "cafe, waking and gold"
