@@ -15,6 +15,11 @@ body {
   background: var(--night);
 }
 
+h2,
+h3 {
+  font-family: var(--font-heading);
+}
+
 /* The player is always blue, and the date is always red. */
 .yours {
   color: light-dark(#1f4f9e, #9cc7ff);

@@ -1,8 +1,8 @@
+import ./menu_card { MenuCard }
 import ./reaction { Reaction }
 import ./scene { Scene }
 import ./tonight
 import ./trail { Trail }
-import ./word_form { WordForm }
 
 view Page() {
   <div class="restaurant dark">
@@ -23,7 +23,7 @@ view Page() {
       if tonight.evening.is_over() {
         <button class="primary" on.click={tonight.meet_someone_new()}>"Another date"</button>
       } else {
-        <WordForm/>
+        <MenuCard/>
       }
     </main>
   </div>

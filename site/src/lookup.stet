@@ -2,7 +2,7 @@
 import unicode
 import ./words { Word }
 
-const most_suggestions = 30
+const most_suggestions = 8
 
 // Case, spaces and hyphens don't matter, so "Ice-Cream" and "icecream" are both "ice cream".
 fn letters(text: Str) -> Text {

@@ -1,0 +1,15 @@
+import ./collection { all_words }
+import ./helpers { round }
+
+fn names(words: [Word]) -> Text { words.map(word => word.name).join(", ") }
+
+test "the ideas are the twelve best bridges, in alphabetical order" {
+  expect names(ideas(all_words, [round("beach", "coffee")]))
+    == "beer, cocktail, coconut, croissant, ice cream, juice, oasis, otter, pajamas, pancake, parasol, sunrise"
+}
+
+test "a word has to have every chosen tag, and not to have been said" {
+  expect names(tagged(all_words, [], [:seaside, :drinking])) == "cocktail, coconut"
+  expect names(tagged(all_words, [round("beach", "coconut")], [:seaside, :drinking])) == "cocktail"
+  expect tagged(all_words, [round("beach", "coconut")], []).size == all_words.size - 2
+}

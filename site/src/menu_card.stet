@@ -1,0 +1,115 @@
+// The card on which the player works out what to say next.
+import random
+import ./browsing { idea_count, ideas, tagged }
+import ./collection { all_words }
+import ./pickers { TagButtons, WordButtons }
+import ./rounds { Round }
+import ./tags { Tag }
+import ./tonight
+import ./word_form { WordForm }
+import ./words { Word }
+
+pub view MenuCard() {
+  var chosen_tags = List<Tag>()
+  var openers = random_words()
+
+  live rounds = tonight.evening.rounds
+  live last = @rounds.last()
+  live offered = if not @chosen_tags.is_empty() {
+    tagged(all_words, @rounds, @chosen_tags)
+  } else if @rounds.is_empty() {
+    @openers
+  } else {
+    ideas(all_words, @rounds)
+  }
+
+  task forget_tags {
+    restart on @rounds
+
+    @chosen_tags = []
+  }
+
+  <section class="menu-card light" aria-label="Your turn">
+    <p class="eyebrow">"Round {@rounds.size + 1}"</p>
+    if @last is some(last) {
+      <LastWords last={last} chosen={edit @chosen_tags}/>
+    } else {
+      <Opening/>
+    }
+    <WordForm/>
+    <DraftTags word={tonight.drafted_word} last={@last}/>
+    <header>
+      if @chosen_tags.is_empty() {
+        <h3>"A few ideas"</h3>
+      } else {
+        <h3>"Tagged {@chosen_tags.map(tag => tag.name).join(" + ")}"</h3>
+        <button class="link" on.click={@chosen_tags = []}>"Back to ideas"</button>
+      }
+    </header>
+    <div class="offered">
+      <WordButtons
+        words={@offered}
+        last={@last}
+        picked={tonight.drafted_word}
+        on.pick={pick(value)}
+      />
+    </div>
+  </section>
+}
+
+fn random_words() -> List<Word> {
+  var generator = random.new(Random.below(1_000_000))
+  generator.sample(all_words, idea_count).sorted_by(word => word.name)
+}
+
+fn pick(word: Word) {
+  tonight.set_draft(word.name)
+  Window.focus("say")
+}
+
+view Opening() {
+  <h2>"Break the ice with any word."</h2>
+  <p class="intro">
+    "You and {tonight.partner.title} each say a word at the same moment. Then you both look for one "
+    <em>"between"</em>
+    " those two, and again, until you blurt out the same thing."
+  </p>
+}
+
+view LastWords(last: Round, edit chosen: List<Tag>) {
+  <h2>
+    "What's between " <span class="yours">{last.yours.shouted()}</span>
+    " and " <span class="theirs">{last.theirs.shouted()}</span> "?"
+  </h2>
+  <div class="last-words">
+    <div class="yours">
+      <TagButtons label="Tags of {last.yours.name}" tags={last.yours.tags} chosen={edit @chosen}/>
+    </div>
+    <div class="theirs">
+      <TagButtons label="Tags of {last.theirs.name}" tags={last.theirs.tags} chosen={edit @chosen}/>
+    </div>
+  </div>
+}
+
+// The tags of the word in the field, marked by which of the last two words share them.
+view DraftTags(word: Word?, last: Round?) {
+  <p class="draft-tags">
+    if word is some(drafted) {
+      for tag in drafted.tags {
+        is_yours = last is some(round) and round.yours.has(tag)
+        is_theirs = last is some(round) and round.theirs.has(tag)
+        <span class.linked={is_yours or is_theirs}>
+          if is_yours { <span class="yours">"●"</span> }
+          if is_theirs { <span class="theirs">"◆"</span> }
+          {tag.name}
+        </span>
+      }
+    } else if last is some(round) {
+      <span><span class="yours">"●"</span> "shares a tag with {round.yours.name},"</span>
+      <span><span class="theirs">"◆"</span> "with {round.theirs.name}."</span>
+      <span>"Press a tag to browse."</span>
+    } else {
+      "{tonight.partner.title} has already chosen. It's in the envelope."
+    }
+  </p>
+}

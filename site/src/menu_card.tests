@@ -1,0 +1,48 @@
+import test_tabs { BrowserTab, css, wait }
+import ./visits { meet_dot, say }
+
+with test_tabs
+
+fn offered(tab: BrowserTab) -> List<Text> { tab.texts(css(".offered .name")) }
+
+test "an idea shows its links, and is said only when the player says so" {
+  tab = meet_dot(said: ["beach"])
+  expect tab.texts(css(".menu-card h2")) == ["What's between BEACH and COFFEE?"]
+  expect tab.texts(css("[aria-label=coconut] .dots")) == ["●●●◆◆"]
+  tab.click("coconut")
+  expect tab.value("Your word") == "coconut" and tab.is_focused("Say it")
+  expect tab.texts(css(".draft-tags .linked"))
+    == ["●seaside", "●tropics", "◆drinking", "◆brown", "●lazy"]
+  wait(5s)
+  expect tab.count(css(".trail li")) == 1
+  tab.click("Say it")
+  wait(1500ms)
+  expect tab.texts(css(".menu-card h2")) == ["What's between COCONUT and PANCAKE?"]
+  expect offered(tab).size == 12 and not offered(tab).has("coffee")
+}
+
+test "tags narrow the words, and are let go in the next round" {
+  tab = meet_dot(said: ["beach"])
+  tab.click("seaside")
+  tab.click("drinking")
+  expect offered(tab) == ["cocktail", "coconut"]
+  tab.click("busy")
+  expect tab.is_visible("No unsaid word has all of those tags. Try letting one go.")
+  tab.click("busy")
+  expect offered(tab) == ["cocktail", "coconut"]
+  tab.click("Back to ideas")
+  expect offered(tab).size == 12
+  tab.click("seaside")
+  say(tab, "cocktail")
+  expect tab.is_visible("A few ideas")
+}
+
+test "the word can't be changed once the count has begun" {
+  tab = meet_dot(said: ["beach"])
+  tab.click("coconut")
+  tab.click("Say it")
+  tab.click("pancake")
+  expect tab.value("Your word") == "coconut"
+  wait(1500ms)
+  expect tab.texts(css(".trail .yours")) == ["BEACH", "COCONUT"]
+}
