@@ -6,12 +6,14 @@ import ./pickers { TagButtons, WordButtons }
 import ./rounds { Round }
 import ./tags { Tag }
 import ./tonight
+import ./whole_menu { WholeMenu }
 import ./word_form { WordForm }
 import ./words { Word }
 
 pub view MenuCard() {
   var chosen_tags = List<Tag>()
   var openers = random_words()
+  var is_browsing = false
 
   live rounds = tonight.evening.rounds
   live last = @rounds.last()
@@ -27,6 +29,12 @@ pub view MenuCard() {
     restart on @rounds
 
     @chosen_tags = []
+  }
+
+  fn pick(word: Word) {
+    @is_browsing = false
+    tonight.set_draft(word.name)
+    Window.focus("say")
   }
 
   <section class="menu-card light" aria-label="Your turn">
@@ -45,6 +53,7 @@ pub view MenuCard() {
         <h3>"Tagged {@chosen_tags.map(tag => tag.name).join(" + ")}"</h3>
         <button class="link" on.click={@chosen_tags = []}>"Back to ideas"</button>
       }
+      <button class="link" on.click={@is_browsing = true}>"See the whole menu"</button>
     </header>
     <div class="offered">
       <WordButtons
@@ -54,17 +63,15 @@ pub view MenuCard() {
         on.pick={pick(value)}
       />
     </div>
+    if @is_browsing {
+      <WholeMenu rounds={@rounds} on.pick={pick(value)} on.close={@is_browsing = false}/>
+    }
   </section>
 }
 
 fn random_words() -> List<Word> {
   var generator = random.new(Random.below(1_000_000))
   generator.sample(all_words, idea_count).sorted_by(word => word.name)
-}
-
-fn pick(word: Word) {
-  tonight.set_draft(word.name)
-  Window.focus("say")
 }
 
 view Opening() {

@@ -46,3 +46,18 @@ test "the word can't be changed once the count has begun" {
   wait(1500ms)
   expect tab.texts(css(".trail .yours")) == ["BEACH", "COCONUT"]
 }
+
+test "the whole menu has every unsaid word, and hands the chosen one to the field" {
+  tab = meet_dot(said: ["beach"])
+  tab.click("See the whole menu")
+  expect tab.count(css("dialog .name")) == all_words.size - 2
+  tab.click("space")
+  tab.click("green")
+  expect tab.texts(css("dialog .name")) == ["alien"] and tab.is_visible("1 word")
+  tab.click("alien")
+  expect tab.count(css("dialog")) == 0
+  expect tab.value("Your word") == "alien" and tab.is_focused("Say it")
+  tab.click("See the whole menu")
+  tab.press("escape")
+  expect tab.count(css("dialog")) == 0 and tab.value("Your word") == "alien"
+}
