@@ -1,3 +1,4 @@
+import ./bill { Bill }
 import ./menu_card { MenuCard }
 import ./reaction { Reaction }
 import ./scene { Scene }
@@ -22,6 +23,7 @@ view Page() {
       </div>
       if tonight.evening.is_over() {
         <button class="primary" on.click={tonight.meet_someone_new()}>"Another date"</button>
+        <Bill evening={tonight.evening} name={tonight.partner.title}/>
       } else {
         <MenuCard/>
       }

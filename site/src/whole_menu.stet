@@ -26,7 +26,12 @@ pub view WholeMenu(rounds: [Round], on.pick: Word, on.close) {
         }
       </div>
       <div>
-        <WordButtons words={@words} last={rounds.last()} picked={none} on.pick={on.pick(value)}/>
+        <WordButtons
+          words={@words}
+          last={copy rounds.last()}
+          picked={none}
+          on.pick={on.pick(value)}
+        />
       </div>
     </div>
   </dialog.Dialog>

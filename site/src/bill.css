@@ -1,0 +1,121 @@
+section {
+  grid-column: 1 / -1;
+  margin-top: 1.5rem;
+  padding-top: 2rem;
+  border-top: 1px solid rgb(255 255 255 / 0.12);
+}
+
+h2,
+.confession,
+.method {
+  margin: 0 0 0.6rem;
+  text-align: center;
+}
+
+h2 {
+  font-size: 2rem;
+  font-style: italic;
+  font-weight: 500;
+}
+
+.confession {
+  font-size: 1.1rem;
+  line-height: 2.1;
+}
+
+.confession b {
+  padding: 0.2rem 0.7rem;
+  border-radius: 1rem;
+  background: #ffe08a;
+  color: var(--ink);
+}
+
+.method {
+  color: #d3b9b6;
+}
+
+.receipts {
+  display: grid;
+  grid-template-columns: repeat(auto-fit, min(100%, 21.5rem));
+  justify-content: center;
+  align-items: start;
+  gap: 1.5rem;
+  margin: 1.75rem 0 0;
+  padding: 0;
+  list-style: none;
+}
+
+/* The mask tears the bottom edge into teeth. */
+.receipt {
+  margin: 0;
+  padding: 1.1rem 1.1rem 1.6rem;
+  background: #fffdf8;
+  color: var(--ink);
+  font: 0.8rem / 1.55 ui-monospace, Menlo, Consolas, "Liberation Mono", monospace;
+  mask: conic-gradient(from -45deg at bottom, #0000, #000 1deg 89deg, #0000 90deg) 50% / 14px 100%;
+}
+
+.receipt:nth-child(odd) { rotate: -0.6deg }
+.receipt:nth-child(even) { rotate: 0.6deg }
+
+.occasion {
+  margin: 0;
+  color: #6f5a60;
+  text-align: center;
+}
+
+h3 {
+  margin: 0.2rem 0 0.7rem;
+  font-size: 1.5rem;
+  text-align: center;
+}
+
+.items {
+  margin: 0 0 0.6rem;
+  padding: 0.5rem 0 0;
+  border-top: 1px dashed #b9a9a0;
+  list-style: none;
+}
+
+.items li {
+  display: flex;
+  gap: 0.5rem;
+  margin: 0 -0.3rem;
+  padding: 0 0.3rem;
+}
+
+.items b:first-child { min-width: 9ch }
+.items b:last-child { margin-inline-start: auto }
+.secret { background: #fff0c2 }
+
+.items .total {
+  margin: 0.5rem 0 0;
+  padding: 0.4rem 0 0;
+  border-top: 1px dashed #b9a9a0;
+  font-size: 1rem;
+}
+
+.note {
+  margin: 0 0 0.3rem;
+  color: #6f5a60;
+}
+
+details,
+summary {
+  margin: 0;
+  padding: 0.15rem 0;
+  border: 0;
+}
+
+.stamp {
+  width: fit-content;
+  margin: 0.8rem auto 0;
+  padding: 0.15rem 0.7rem;
+  border: 2px solid;
+  border-radius: 0.3rem;
+  color: var(--wine);
+  font-size: 1rem;
+  font-weight: 700;
+  text-transform: uppercase;
+  rotate: -5deg;
+}

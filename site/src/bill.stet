@@ -1,0 +1,95 @@
+// The bill, which has a receipt for each round, itemized by tag.
+import ./evening { Evening }
+import ./explaining { Explanation, Tally, explain }
+import ./rounds { Round }
+import ./scoring { Reason, Side }
+
+pub view Bill(evening: Evening, name: Str) {
+  <section id="bill" aria-label="The bill">
+    <h2>"The bill, please"</h2>
+    <p class="confession">
+      "All evening, {name} was secretly fond of"
+      for tag in evening.enthusiasms { " " <b>{tag.name}</b> }
+    </p>
+    <p class="method">
+      "Each round, {name} scored every unsaid word by its tags, and sealed the highest."
+    </p>
+    <ol class="receipts">
+      for at in 0..evening.rounds.size {
+        <Receipt
+          number={at + 1}
+          name={name}
+          explanation={explain(evening, at)}
+          previous={copy evening.rounds[..at].last()}
+        />
+      }
+    </ol>
+  </section>
+}
+
+view Receipt(number: Int, name: Str, explanation: Explanation, previous: Round?) {
+  live theirs = explanation.theirs
+  live yours = explanation.yours
+
+  <li class="receipt light">
+    <p class="occasion">
+      "Round {number} · "
+      if previous is some(round) {
+        "{round.yours.shouted()} + {round.theirs.shouted()}"
+      } else {
+        "breaking the ice"
+      }
+    </p>
+    <h3 class="theirs">"{@theirs.word.picture} {@theirs.word.shouted()}"</h3>
+    <Items tally={@theirs} name={name} previous={previous}/>
+    if explanation.runner_up is some(rival) {
+      <p class="note">
+        if rival.score == @theirs.score {
+          "{rival.word.shouted()} also scored {rival.score}, but comes later in the alphabet."
+        } else {
+          "Runner-up: {rival.word.shouted()}, with {rival.score}."
+        }
+      </p>
+    }
+    if explanation.untilted is some(word) {
+      <p class="note">"With no enthusiasms, {name} would have said {word.shouted()}."</p>
+    }
+    if @yours.word == @theirs.word {
+      <p class="stamp">"You said it too"</p>
+    } else {
+      <details>
+        <summary class="yours">
+          "Your {@yours.word.shouted()} scored {@yours.score}, and ranked #{explanation.your_place}"
+        </summary>
+        <Items tally={@yours} name={name} previous={previous}/>
+      </details>
+    }
+  </li>
+}
+
+view Items(tally: Tally, name: Str, previous: Round?) {
+  <ul class="items">
+    for at, credit in tally.credits key at {
+      <li class.secret={credit.reason == :enthusiasm}>
+        <b>{credit.tag.name}</b>
+        <span>{wording(credit.reason, name, previous)}</span>
+        <b>"{credit.points}"</b>
+      </li>
+    }
+    <li class="total"><b>"Total"</b><b>"{tally.score}"</b></li>
+  </ul>
+}
+
+fn wording(reason: Reason, name: Str, previous: Round?) -> Text {
+  match reason {
+    :strongest_link(side) => "best link to {last_word(side, previous)}"
+    :link(side) => "link to {last_word(side, previous)}"
+    :enthusiasm => "{name} loves it"
+    :hunch(mentions) => "in {mentions} of your words"
+  }
+}
+
+fn last_word(side: Side, previous: Round?) -> Text {
+  round = previous else panic("the first round has no links")
+  if side == :yours { round.yours.shouted() } else { round.theirs.shouted() }
+}
