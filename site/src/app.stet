@@ -1,4 +1,5 @@
 import ./bill { Bill }
+import ./farewell { Farewell }
 import ./menu_card { MenuCard }
 import ./reaction { Reaction }
 import ./scene { Scene }
@@ -22,7 +23,7 @@ view Page() {
         <Trail rounds={tonight.evening.rounds}/>
       </div>
       if tonight.evening.is_over() {
-        <button class="primary" on.click={tonight.meet_someone_new()}>"Another date"</button>
+        <Farewell/>
         <Bill evening={tonight.evening} name={tonight.partner.title}/>
       } else {
         <MenuCard/>

@@ -1,0 +1,14 @@
+section {
+  display: grid;
+  gap: 1.25rem;
+  outline: none;
+}
+
+.row {
+  justify-content: center;
+}
+
+button {
+  min-height: 2.6rem;
+  font-size: 1rem;
+}

@@ -1,0 +1,29 @@
+svg {
+  display: block;
+  width: 100%;
+  border-radius: 6px;
+  box-shadow: 0 1rem 3rem rgb(0 0 0 / 0.45);
+  animation: slide-in 0.6s ease-out;
+}
+
+.pen-line,
+.retraced {
+  stroke-dasharray: 1;
+  animation: draw 2s 0.2s linear backwards;
+}
+
+.stop {
+  animation: appear 0.4s backwards;
+}
+
+@keyframes slide-in {
+  from { translate: 0 2rem; opacity: 0 }
+}
+
+@keyframes draw {
+  from { stroke-dashoffset: 1 }
+}
+
+@keyframes appear {
+  from { opacity: 0 }
+}
