@@ -24,6 +24,7 @@ h1 {
 main {
   display: grid;
   grid-template-columns: minmax(0, 1.08fr) minmax(0, 1fr);
+  grid-template-rows: auto 1fr;
   align-items: start;
   gap: 1rem 1.75rem;
   padding: 0;
@@ -34,8 +35,28 @@ main {
   gap: 0.9rem;
 }
 
+#turn {
+  grid-row: span 2;
+  outline: none;
+}
+
 @media (width < 54rem) {
+  .restaurant {
+    max-width: 40rem;
+  }
+
   main {
     grid-template-columns: minmax(0, 1fr);
+  }
+}
+
+@media (width < 30rem) {
+  header button {
+    width: min-content;
+    min-width: 3.9rem;
+    padding-inline: 0.4rem;
+    font-size: 0.8rem;
+    line-height: 1.15;
+    white-space: normal;
   }
 }

@@ -1,5 +1,7 @@
+import widgets/dialog
 import ./bill { Bill }
 import ./farewell { Farewell }
+import ./help { Help }
 import ./menu_card { MenuCard }
 import ./reaction { Reaction }
 import ./scene { Scene }
@@ -8,26 +10,39 @@ import ./trail { Trail }
 
 view Page() {
   <div class="restaurant dark">
-    <header>
-      <h1>"Saying the Same Thing"</h1>
-      if not tonight.evening.is_over() and not tonight.evening.rounds.is_empty() {
-        <button class="ghost" disabled={tonight.countdown is not none} on.click={tonight.leave()}>
-          "Call it a night"
-        </button>
-      }
-    </header>
+    <Masthead/>
     <main>
       <div class="table-side">
         <Scene/>
         <Reaction/>
-        <Trail rounds={tonight.evening.rounds}/>
       </div>
-      if tonight.evening.is_over() {
-        <Farewell/>
-        <Bill evening={tonight.evening} name={tonight.partner.title}/>
-      } else {
-        <MenuCard/>
-      }
+      <div id="turn" tabindex="-1">
+        if tonight.evening.is_over() { <Farewell/> } else { <MenuCard/> }
+      </div>
+      <Trail rounds={tonight.evening.rounds}/>
     </main>
+    if tonight.evening.is_over() {
+      <Bill evening={tonight.evening} name={tonight.partner.title}/>
+    }
+    <dialog.ConfirmDialog/>
   </div>
+}
+
+view Masthead() {
+  var is_helping = false
+
+  <header>
+    <h1>"Saying the Same Thing"</h1>
+    if not tonight.evening.is_over() and not tonight.evening.rounds.is_empty() {
+      <button
+        class="ghost"
+        disabled={tonight.countdown is not none}
+        on.click={tonight.ask_to_leave()}
+      >
+        "Call it a night"
+      </button>
+    }
+    <button class="ghost" on.click={@is_helping = true}>"How to play"</button>
+  </header>
+  if @is_helping { <Help on.close={@is_helping = false}/> }
 }

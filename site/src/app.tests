@@ -67,6 +67,7 @@ test "a reload keeps the evening, and one during the count leaves the word unsai
   wait(5s)
   expect trail(tab) == "BEACH 0% COFFEE"
   tab.click("Call it a night")
+  tab.click("Get the bill")
   tab.reload()
   expect trail(tab) == "BEACH 0% COFFEE" and tab.is_visible("Another date")
 }
@@ -78,4 +79,28 @@ test "a damaged save starts a new evening" {
     tab.reload()
     expect trail(tab) == "" and tab.is_visible("Say it")
   }
+}
+
+test "a player who thinks better of leaving carries on" {
+  tab = meet_dot(said: ["beach"])
+  tab.click("Call it a night")
+  tab.click("Stay")
+  say(tab, "pancake")
+  expect trail(tab) == "BEACH 0% COFFEE PANCAKE 100% PANCAKE"
+}
+
+test "the help gives the scoring, and closes again" {
+  tab = open_tab("/")
+  tab.click("How to play")
+  expect tab.has_text(css("dialog"), "4 for a place, 4 for a use, 3 for a mood and 2 for a color")
+  tab.click("Back to the table")
+  expect tab.count(css("dialog")) == 0
+}
+
+test "the focus isn't lost when the menu card and the napkin change places" {
+  tab = meet_dot(said: ["beach"])
+  say(tab, "pancake")
+  expect tab.is_focused(css("#turn"))
+  tab.click("Another date")
+  expect tab.is_focused(css("#turn"))
 }

@@ -1,6 +1,5 @@
 section {
-  grid-column: 1 / -1;
-  margin-top: 1.5rem;
+  margin-top: 2.5rem;
   padding-top: 2rem;
   border-top: 1px solid rgb(255 255 255 / 0.12);
 }

@@ -1,7 +1,6 @@
 section {
   display: grid;
   gap: 1.25rem;
-  outline: none;
 }
 
 .row {

@@ -4,7 +4,7 @@ import ./napkin { Napkin }
 import ./tonight
 
 pub view Farewell() {
-  <section id="farewell" aria-label="The napkin" tabindex="-1">
+  <section aria-label="The napkin">
     <Napkin rounds={tonight.evening.rounds} name={tonight.partner.title}/>
     <div class="row">
       <button class="primary" on.click={tonight.meet_someone_new()}>"Another date"</button>

@@ -27,6 +27,7 @@ test "a match ends with a sketch of both trails" {
 test "leaving early gets a napkin too, whose trails don't meet" {
   tab = meet_dot(said: ["beach"])
   tab.click("Call it a night")
+  tab.click("Get the bill")
   expect tab.attribute(your_line, "d") == "M130 82C130 242 144 242 144 402"
   expect tab.attribute(their_line, "d") == "M430 82C430 242 392 242 392 402"
   expect pen_of(tab, "To be continued...") == pencil

@@ -17,5 +17,6 @@ test "the date says what the two words shared, and what it has noticed about you
   say(tab, "sloth")
   expect tab.texts(css(".noticed b")) == ["tropics, lazy, seaside, resting, brown"]
   tab.click("Call it a night")
+  tab.click("Get the bill")
   expect tab.has_text(css(".remark"), "We never quite said it")
 }

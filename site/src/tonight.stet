@@ -1,5 +1,6 @@
 // The page's state: who's across the table, how the evening is going, and what's being typed.
 import storage
+import widgets/dialog
 import ./collection { all_words }
 import ./evening { Evening, Refusal }
 import ./lookup { find_word }
@@ -77,12 +78,23 @@ pub action speak() {
   @evening.say(word) catch refusal { @complaint = excuse(refusal, word) }
 }
 
-pub fn leave() {
-  if @countdown is none { @evening.leave() }
+pub action ask_to_leave() {
+  skip if running
+
+  is_sure = await dialog.confirm(
+    "Call it a night?",
+    detail: "You'll get the napkin and the bill, but no match.",
+    accept: "Get the bill",
+    decline: "Stay",
+  )
+  if not is_sure { return }
+  @evening.leave()
+  Window.focus("turn")
 }
 
 pub fn meet_someone_new() {
   @partner = @partner.next()
   @evening = new_evening()
   set_draft("")
+  Window.scroll_into_view("scene")
 }

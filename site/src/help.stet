@@ -1,0 +1,38 @@
+import widgets/dialog
+import ./scoring { enthusiasm_points, most_hunch_points, strongest_link_factor }
+import ./tags { Kind }
+
+pub view Help(on.close) {
+  <dialog.Dialog class="help light" aria-label="How to play" on.close={on.close()}>
+    <h2>"How to play"</h2>
+    <ol>
+      <li>"You and your date each say a word from the menu, at the same moment."</li>
+      <li>"Then you both look for a word between those two. No word may be said again."</li>
+      <li>"The smile shows how close you came. Say the same word, and you've won."</li>
+    </ol>
+    <h3>"How your date thinks"</h3>
+    <p>
+      "Your date seals a word before you choose yours. It's the unsaid word whose tags earn the "
+      "most points."
+    </p>
+    <ul>
+      <li>
+        <b>"Links. "</b>
+        "A tag that's shared with one of the last two words earns {Kind.place.weight} for a place, "
+        "{Kind.use.weight} for a use, {Kind.mood.weight} for a mood and {Kind.color.weight} for a "
+        "color. The best link to each word counts {strongest_link_factor} times."
+      </li>
+      <li>
+        <b>"Enthusiasms. "</b>
+        "Your date secretly loves one place, one use, one color and one mood, which earn "
+        "{enthusiasm_points} each. The opening word is your best clue."
+      </li>
+      <li>
+        <b>"Your tastes. "</b>
+        "A tag earns 1 once it's been in two of your words, and 1 more each time after that, up to "
+        "{most_hunch_points}."
+      </li>
+    </ul>
+    <button type="button" class="primary" on.click={on.close()}>"Back to the table"</button>
+  </dialog.Dialog>
+}
