@@ -53,10 +53,14 @@ test "the evening ends without a match when the words run out, or when the playe
 fn model_score(candidate: Word, enthusiasms: [Tag], earlier: [Round]) -> Int {
   var score = 0
   if earlier.last() is some(last) {
+    var best = List<Int>()
     for side in [last.yours, last.theirs] {
       weights = Tag.all.filter(t => candidate.has(t) and side.has(t)).map(t => t.kind.weight)
-      score += weights.sum() + 2 * (weights.max() else 0)
+      score += weights.sum()
+      if weights.max() is some(weight) { best.push(weight) }
     }
+
+    if best.size == 2 { score += 2 * best.sum() }
   }
 
   for tag in candidate.tags {

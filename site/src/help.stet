@@ -20,7 +20,7 @@ pub view Help(on.close) {
         <b>"Links. "</b>
         "A tag that's shared with one of the last two words earns {Kind.place.weight} for a place, "
         "{Kind.use.weight} for a use, {Kind.mood.weight} for a mood and {Kind.color.weight} for a "
-        "color. The best link to each word counts {strongest_link_factor} times."
+        "color. If a word links to both, its best link to each counts {strongest_link_factor} times."
       </li>
       <li>
         <b>"Enthusiasms. "</b>

@@ -12,8 +12,8 @@ pub const most_hunch_points = 4
 pub type Side = yours | theirs
 
 pub type Reason =
-  | strongest_link(Side)  // The weightiest tag that's shared with that side's last word.
-  | link(Side)            // Any other tag that's shared with it.
+  | strongest_link(Side)  // The weightiest tag in common with that side, if both are reached.
+  | link(Side)            // Any other tag in common with that side's last word.
   | enthusiasm            // The date loves this tag.
   | hunch(mentions: Int)  // This many of the player's words have had this tag.
 
@@ -32,21 +32,24 @@ pub fn hunch_points(mention_count: Size) -> Int {
   (mention_count - 1).clamp(0, most_hunch_points)
 }
 
-// The strongest link to each side counts extra, so that a word that's between the two beats one
-// that's merely very like either of them.
-fn links(word: Word, last: Word, side: Side) -> List<Credit> {
-  shared = word.tags.filter(tag => last.has(tag))
+fn shared_with(word: Word, other: Word) -> List<Tag> { word.tags.filter(tag => other.has(tag)) }
+
+fn links(shared: [Tag], side: Side, is_bridge: Bool) -> List<Credit> {
   strongest = shared.max_by(tag => tag.kind.weight)
-  shared.map(tag => if tag == strongest {
+  shared.map(tag => if is_bridge and tag == strongest {
     Credit { tag, reason: :strongest_link(side), points: tag.kind.weight * strongest_link_factor }
   } else {
     Credit { tag, reason: :link(side), points: tag.kind.weight }
   })
 }
 
+// When a word reaches both sides, its strongest link to each counts extra. That favors a word
+// that's between the two over one that's merely very like either of them.
 fn Outlook.links(self, word: Word) -> List<Credit> {
   last = @earlier.last() else return []
-  links(word, last.yours, :yours) + links(word, last.theirs, :theirs)
+  (yours, theirs) = (shared_with(word, last.yours), shared_with(word, last.theirs))
+  is_bridge = not yours.is_empty() and not theirs.is_empty()
+  links(yours, :yours, is_bridge) + links(theirs, :theirs, is_bridge)
 }
 
 fn Outlook.tilts(self, word: Word) -> List<Credit> {

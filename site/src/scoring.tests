@@ -14,11 +14,17 @@ test "a word earns points for links to both last words, and for enthusiasms" {
 }
 
 test "a mood is a stronger link than a color, though it's listed later" {
-  outlook = Outlook { enthusiasms: [], earlier: [round("cabin", "rocket")] }
+  outlook = Outlook { enthusiasms: [], earlier: [round("cabin", "tractor")] }
   expect outlook.credits(word("bread")) == [
     Credit { tag: :brown, reason: :link(:yours), points: 2 },
     Credit { tag: :cozy, reason: :strongest_link(:yours), points: 9 },
+    Credit { tag: :farm, reason: :strongest_link(:theirs), points: 12 },
   ]
+}
+
+test "a word that reaches only one side gets nothing extra" {
+  outlook = Outlook { enthusiasms: [], earlier: [round("cabin", "rocket")] }
+  expect outlook.score(word("bread")) == 2 + 3
 }
 
 test "only enthusiasms count in the first round" {
