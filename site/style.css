@@ -15,6 +15,11 @@ body {
   background: var(--night);
 }
 
+dialog {
+  background: var(--paper);
+  color: var(--ink);
+}
+
 h2,
 h3 {
   font-family: var(--font-heading);

@@ -24,7 +24,7 @@ view Page() {
     if tonight.evening.is_over() {
       <Bill evening={tonight.evening} name={tonight.partner.title}/>
     }
-    <dialog.ConfirmDialog/>
+    <div class="light"><dialog.ConfirmDialog/></div>
   </div>
 }
 

@@ -104,3 +104,15 @@ test "the focus isn't lost when the menu card and the napkin change places" {
   tab.click("Another date")
   expect tab.is_focused(css("#turn"))
 }
+
+test "every screen fits a small phone" {
+  tab = meet_dot(said: ["beach", "ferris wheel"])
+  tab.resize(320, 640)
+  expect not tab.overflows_horizontally(css("html"))
+  tab.click("See the whole menu")
+  expect not tab.overflows_horizontally(css("dialog"))
+  tab.click("Close")
+  tab.click("Call it a night")
+  tab.click("Get the bill")
+  expect not tab.overflows_horizontally(css("html"))
+}

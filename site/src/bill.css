@@ -70,6 +70,9 @@ h3 {
 }
 
 .items {
+  display: grid;
+  grid-template-columns: auto 1fr auto;
+  gap: 0 0.6rem;
   margin: 0 0 0.6rem;
   padding: 0.5rem 0 0;
   border-top: 1px dashed #b9a9a0;
@@ -77,14 +80,14 @@ h3 {
 }
 
 .items li {
-  display: flex;
-  gap: 0.5rem;
+  display: grid;
+  grid-column: 1 / -1;
+  grid-template-columns: subgrid;
   margin: 0 -0.3rem;
   padding: 0 0.3rem;
 }
 
-.items b:first-child { min-width: 9ch }
-.items b:last-child { margin-inline-start: auto }
+.items b:last-child { grid-column: 3; text-align: end }
 .secret { background: #fff0c2 }
 
 .items .total {

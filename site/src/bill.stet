@@ -59,7 +59,7 @@ view Receipt(number: Int, name: Str, explanation: Explanation, previous: Round?)
     } else {
       <details>
         <summary class="yours">
-          "Your {@yours.word.shouted()} scored {@yours.score}, and ranked #{explanation.your_place}"
+          "Your {@yours.word.shouted()}: {@yours.score}, ranked #{explanation.your_place}"
         </summary>
         <Items tally={@yours} name={name} previous={previous}/>
       </details>

@@ -48,7 +48,7 @@ test "a receipt itemizes links by the word that they lead to, for both players' 
 
   // COCONUT and CROISSANT both score 33, and nothing but PANCAKE scores more.
   expect on_receipt(tab, 2, ".note") == ["Runner-up: COCONUT, with 33."]
-  tab.click("Your COCONUT scored 33, and ranked #2")
+  tab.click("Your COCONUT: 33, ranked #2")
   expect on_receipt(tab, 2, "details li > b:last-child") == ["12", "4", "3", "12", "2", "33"]
 }
 

@@ -26,7 +26,7 @@ pub table Warmth | label: Str {
   cool           | "A flicker"
   warm           | "Getting warmer"
   hot            | "So close"
-  same           | "The same thing!"
+  same           | "The same thing"
 }
 
 pub table warmth(percent: Percent) -> Warmth {

@@ -1,7 +1,5 @@
 .help {
   width: min(36rem, 100vw - 1.5rem);
-  background: var(--paper);
-  color: var(--ink);
   font-size: 0.95rem;
 }
 

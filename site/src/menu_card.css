@@ -24,6 +24,7 @@ h2 {
 
 h2 span {
   font-weight: 700;
+  white-space: nowrap;
 }
 
 h3 {

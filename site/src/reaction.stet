@@ -25,7 +25,7 @@ pub view Reaction() {
   </div>
   if not @tastes.is_empty() {
     <p class="noticed">
-      "{tonight.partner.title} is learning what you like: "
+      "{tonight.partner.title} thinks you like "
       <b>{@tastes[..min(@tastes.size, most_noticed_shown)].map(tag => tag.name).join(", ")}</b>
     </p>
   }

@@ -46,7 +46,7 @@ view Spoken(speaker: Str, word: Word) {
 
 // The date's next word is lying on the table before the player has chosen.
 view Envelope() {
-  <g transform="translate(350 398) rotate(-4)">
+  <g transform="translate(378 398) rotate(-4)">
     <g class="envelope">
       <rect x="-58" y="-33" width="120" height="72" rx="4" fill="rgb(90 40 30 / 0.16)"/>
       <rect x="-60" y="-37" width="120" height="72" rx="4" fill="#fffdf8" stroke="#dcc6a8"/>

@@ -5,8 +5,6 @@
   width: min(68rem, 100vw - 1.5rem);
   max-width: none;
   height: min(46rem, 100dvh - 1.5rem);
-  background: var(--paper);
-  color: var(--ink);
 }
 
 header {

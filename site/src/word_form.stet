@@ -15,8 +15,9 @@ pub view WordForm() {
     <combobox.Combobox
       id="word"
       aria-label="Your word"
-      placeholder="Type a word, or pick one below"
+      placeholder="Type or pick a word"
       autocomplete="off"
+      autocapitalize="none"
       text={tonight.draft}
       options={@options}
       disabled={@spent}
