@@ -1,5 +1,8 @@
 import test_tabs { BrowserTab, css, open_tab, wait }
-import ./visits { meet_dot, say }
+import ./collection { all_words }
+import ./evening { Evening }
+import ./saved { Saved }
+import ./visits { meet_dot, resume, say }
 
 with test_tabs
 
@@ -115,4 +118,62 @@ test "every screen fits a small phone" {
   tab.click("Call it a night")
   tab.click("Get the bill")
   expect not tab.overflows_horizontally(css("html"))
+}
+
+// Both dates open with COFFEE, but they've sealed different words for the second round.
+test "nothing on the screen gives away the sealed word or the enthusiasms" {
+  one = meet_dot(said: ["beach"])
+  other = resume(Saved {
+    partner: :dot,
+    enthusiasms: [:drinking, :brown, :black, :busy],
+    said: ["beach"],
+  })
+
+  expect one.screen() == other.screen()
+  say(one, "ghost")
+  say(other, "ghost")
+  expect one.texts(css(".trail .theirs")) == ["COFFEE", "PANCAKE"]
+  expect other.texts(css(".trail .theirs")) == ["COFFEE", "COCONUT"]
+}
+
+test "two tabs have separate dates, even when both speak at once" {
+  (one, other) = (meet_dot(), meet_dot())
+  for (tab, text) in [(one, "beach"), (other, "ghost")] {
+    tab.type("Your word", text)
+    tab.press("enter")
+  }
+
+  wait(1500ms)
+  one.reload()
+  other.reload()
+  expect trail(one) == "BEACH 0% COFFEE" and trail(other) == "GHOST 0% COFFEE"
+}
+
+test "random clicking and typing never breaks the page" {
+  set_time_limit(2m)
+  meet_dot(said: ["beach"]).run_random_steps(80)
+}
+
+// The player dodges a match for as long as there's another word to say.
+fn longest_evening() -> Evening {
+  var evening = Evening(all_words, [:cafe, :waking, :black, :busy])
+  while not evening.is_over() {
+    for word in all_words.filter(word => evening.refusal_of(word) is none).reversed() {
+      var attempt = copy evening
+      attempt.say(word)
+      if not attempt.is_matched() or evening.rounds.size * 2 + 1 == all_words.size {
+        evening = attempt
+        break
+      }
+    }
+  }
+
+  evening
+}
+
+test "an evening that uses up the whole menu still gets its napkin and its bill" {
+  set_time_limit(2m)
+  tab = resume(Saved.of(:dot, longest_evening()))
+  expect tab.count(css(".receipt")) == all_words.size.ceil_div(2)
+  expect tab.count(css("#napkin .stop")) == all_words.size.ceil_div(2)
 }

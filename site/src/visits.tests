@@ -3,13 +3,16 @@ import json
 import test_tabs { BrowserTab, open_tab, wait }
 import ./saved { Saved }
 
-// Dot loves the cafe, waking, black and being busy, and so opens with COFFEE.
-pub fn meet_dot(take said: List<Text> = [], is_over: Bool = false) -> BrowserTab {
+pub fn resume(saved: Saved) -> BrowserTab {
   tab = open_tab("/")
-  saved = Saved { partner: :dot, enthusiasms: [:cafe, :waking, :black, :busy], said, is_over }
   tab.store(:tab, "evening", json.encode(saved))
   tab.reload()
   tab
+}
+
+// Dot loves the cafe, waking, black and being busy, and so opens with COFFEE.
+pub fn meet_dot(take said: List<Text> = [], is_over: Bool = false) -> BrowserTab {
+  resume(Saved { partner: :dot, enthusiasms: [:cafe, :waking, :black, :busy], said, is_over })
 }
 
 pub fn say(tab: BrowserTab, text: Str) {
