@@ -88,3 +88,14 @@ pub fn Evening.leave(edit self) {
 
   @sealed = none
 }
+
+// This states the rule against repeats by comparing the names themselves. The code and the
+// type's claim both rely on `was_said`, so a slip in that would otherwise get past them both.
+pub proof fn no_name_comes_back(evening: Evening, earlier: Int, later: Int) {
+  require 0 <= earlier < later < evening.rounds.size
+
+  spec first = evening.rounds[earlier]
+  spec second = evening.rounds[later]
+  claim second.yours.name != first.yours.name and second.yours.name != first.theirs.name
+  claim second.theirs.name != first.yours.name and second.theirs.name != first.theirs.name
+}
