@@ -1,7 +1,7 @@
 // Help for a player who's looking for a word. None of it is told the date's enthusiasms or the
 // sealed word.
-import ./choosing { ranking }
-import ./rounds { Round, was_said }
+import ./choosing { unsaid }
+import ./rounds { Round }
 import ./scoring { Outlook }
 import ./tags { Tag }
 import ./words { Word }
@@ -11,7 +11,8 @@ pub const idea_count = 12
 // The words that a date with no enthusiasms would score highest. They're in alphabetical order, so
 // the favorite doesn't stand out.
 pub fn ideas(menu: [Word], rounds: [Round]) -> List<Word> {
-  var best = ranking(menu, Outlook { enthusiasms: [], earlier: rounds })
+  outlook = Outlook { enthusiasms: [], earlier: rounds }
+  var best = unsaid(menu, rounds).sorted_by(word => -outlook.score(word))
   best.truncate(idea_count)
   best.sort_by(word => word.name)
   best
@@ -19,7 +20,7 @@ pub fn ideas(menu: [Word], rounds: [Round]) -> List<Word> {
 
 // The words that have all of these tags and may still be said.
 pub fn tagged(menu: [Word], rounds: [Round], tags: [Tag]) -> List<Word> {
-  menu.filter(word => tags.all(tag => word.has(tag)) and not was_said(word, rounds))
+  unsaid(menu, rounds).filter(word => tags.all(tag => word.has(tag)))
 }
 
 pub fn toggle(edit tags: List<Tag>, tag: Tag) {

@@ -1,5 +1,5 @@
 // How the date picks a word.
-import ./rounds { was_said }
+import ./rounds { Round, was_said }
 import ./scoring { Outlook }
 import ./words { Word }
 
@@ -15,10 +15,9 @@ pub fn choose(menu: [Word], outlook: Outlook) -> Word? {
   claim if result is some(word) { is_best(word, menu, outlook) }
   claim (result is none) == every word in menu { was_said(word, outlook.earlier) }
 
-  ranking(menu, outlook).first()
+  unsaid(menu, outlook.earlier).max_by(word => outlook.score(word))
 }
 
-// The words that may still be said, from the highest score down.
-pub fn ranking(menu: [Word], outlook: Outlook) -> List<Word> {
-  menu.filter(word => not was_said(word, outlook.earlier)).sorted_by(word => -outlook.score(word))
+pub fn unsaid(menu: [Word], rounds: [Round]) -> List<Word> {
+  menu.filter(word => not was_said(word, rounds))
 }

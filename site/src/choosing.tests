@@ -1,6 +1,5 @@
 import random
 import ./collection { all_words }
-import ./rounds { Round }
 import ./tags { Kind, Tag, tags_of }
 
 fn touches(word: Word, other: Word) -> Bool { word.tags.any(tag => other.has(tag)) }
