@@ -21,6 +21,7 @@ test "both words come out together after the count, and saying the same one ends
   expect not tab.is_visible("Say it")
   tab.click("Another date")
   expect trail(tab) == "" and tab.is_visible("Say it")
+  expect tab.has_text(css(".remark"), "I'm Chip.")
 }
 
 test "a repeated, unknown or missing word gets a reason, and costs no round" {
@@ -47,6 +48,14 @@ test "Enter completes half a word, and then says it" {
   tab.press("enter")
   wait(1500ms)
   expect trail(tab) == "BEACH 0% COFFEE"
+}
+
+test "a suggestion that has been said is shown, but Enter passes over it" {
+  tab = meet_dot(said: ["beach"])
+  tab.type("Your word", "bea")
+  expect tab.texts(css("[role=option][aria-disabled=true]")) == ["🏖️ beach already said"]
+  tab.press("enter")
+  expect tab.value("Your word") == "bear"
 }
 
 test "pressing Enter again during the count plays one round, and nobody can leave mid-word" {

@@ -1,5 +1,6 @@
 import test_tabs { BrowserTab, css }
-import ./visits { meet_dot, say }
+import ./saved { Saved }
+import ./visits { meet_dot, resume, say }
 
 with test_tabs
 
@@ -55,6 +56,19 @@ test "a receipt itemizes links by the word that they lead to, for both players' 
 test "a receipt credits what the date had learned by that round, and nothing learned later" {
   tab = meet_dot(said: ["beach", "fries", "honey"], is_over: true)
   expect not items(tab, 2).contains("of your words")
+  expect on_receipt(tab, 3, ".occasion") == ["Round 3 · FRIES + PANCAKE"]
   expect on_receipt(tab, 3, "h3") == ["🥐 CROISSANT"]
   expect items(tab, 3).ends_with("gold | in 2 of your words | 1 | Total | 46")
+}
+
+test "a receipt says when enthusiasms changed the date's mind" {
+  tab = resume(Saved {
+    partner: :otto,
+    enthusiasms: [:drinking, :brown, :black, :busy],
+    said: ["beach", "ghost"],
+    is_over: true,
+  })
+
+  expect on_receipt(tab, 2, "h3") == ["🥥 COCONUT"]
+  expect on_receipt(tab, 2, ".note").last() == "With no enthusiasms, Otto would have said PANCAKE."
 }

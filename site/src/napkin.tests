@@ -41,3 +41,11 @@ test "the napkin can be kept as a picture" {
   expect file.text().contains(`xmlns="http://www.w3.org/2000/svg"`)
   expect file.text().contains("Said it in 1 round!")
 }
+
+test "each word and its picture are beside the trail of whoever said it" {
+  tab = meet_dot(said: ["beach"], is_over: true)
+  expect tab.texts(css("#napkin [transform='translate(144 402)'] text")) == ["🏖️"]
+  expect tab.texts(css("#napkin [transform='translate(392 402)'] text")) == ["☕"]
+  expect tab.count(css("#napkin [aria-label=beach][transform^='translate(118 402)']")) == 1
+  expect tab.count(css("#napkin [aria-label=coffee][transform^='translate(420 402)']")) == 1
+}

@@ -21,3 +21,12 @@ pub fn random_enthusiasms() -> List<Tag> {
     choices[Random.below(choices.size)]
   })
 }
+
+test "a date has one enthusiasm of each kind, and they vary from one evening to the next" {
+  evenings = List.filled_by(20, _ => random_enthusiasms())
+  for tags in evenings {
+    expect tags.map(tag => tag.kind) == [:place, :use, :color, :mood]
+  }
+
+  expect evenings.any(tags => tags != evenings[0])
+}

@@ -13,6 +13,7 @@ test "the date says what the two words shared, and what it has noticed about you
   say(tab, "coconut")
   expect tab.has_text(css(".remark"), "So we agree on eating and lazy.")
   expect tab.texts(css(".closeness")) == ["Getting warmer · 28% alike"]
+  expect tab.attribute(css(".gauge > span"), "style")?.contains("28%") == true
   expect tab.texts(css(".noticed b")) == ["seaside, tropics, lazy"]
   say(tab, "sloth")
   expect tab.texts(css(".noticed b")) == ["tropics, lazy, seaside, resting, brown"]
