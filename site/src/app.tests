@@ -1,3 +1,4 @@
+import json
 import test_tabs { BrowserTab, css, open_tab, wait }
 import ./collection { all_words }
 import ./evening { Evening }
@@ -143,6 +144,55 @@ test "nothing on the screen gives away the sealed word or the enthusiasms" {
   say(other, "ghost")
   expect one.texts(css(".trail .theirs")) == ["COFFEE", "PANCAKE"]
   expect other.texts(css(".trail .theirs")) == ["COFFEE", "COCONUT"]
+}
+
+// Plays one round, gets the bill, and reads the enthusiasms off it.
+fn confession(tab: BrowserTab) -> List<Text> {
+  say(tab, "sandals")
+  if tab.is_visible("Call it a night") {
+    tab.click("Call it a night")
+    tab.click("Get the bill")
+  }
+
+  tab.texts(css(".confession b"))
+}
+
+test "another date doesn't have the enthusiasms that an earlier bill gave away" {
+  tab = meet_dot()
+  var shown = List<List<Text>>()
+  for _ in 0..4 {
+    tags = confession(tab)
+    expect tags.size == 4 and not shown.has(tags)
+    shown.push(tags)
+    tab.click("Another date")
+  }
+}
+
+test "a new date is saved before the first word, so a reload can't get another out of it" {
+  tab = open_tab("/")
+  first = tab.stored(:tab, "evening")
+  tab.reload()
+  expect first is not none and tab.stored(:tab, "evening") == first
+  _ = confession(tab)
+  tab.click("Another date")
+  second = json.decode<Saved>(tab.stored(:tab, "evening") else "")
+  expect second.said == [] and not second.is_over
+  tab.reload()
+  expect confession(tab) == second.enthusiasms.map(tag => copy tag.name)
+}
+
+test "the date keeps to its word, whatever the player types, starts to say or nearly does" {
+  tab = meet_dot(said: ["beach"])
+  tab.type("Your word", "pancake")
+  tab.press("enter")
+  wait(1s)
+  tab.reload()
+  say(tab, "coffee")
+  tab.click("Call it a night")
+  tab.click("Stay")
+  tab.click("pancake")
+  say(tab, each("ghost", "coconut", "pancake"))
+  expect tab.texts(css(".trail .theirs")) == ["COFFEE", "PANCAKE"]
 }
 
 test "two tabs have separate dates, even when both speak at once" {

@@ -1,0 +1,80 @@
+// Two dates who have said the same words must look just the same, whatever they're keeping quiet.
+import test_tabs { BrowserTab, css, wait }
+import ./saved { Saved }
+import ./tags { Tag }
+import ./visits { meet_dot, resume }
+
+// The first round's ideas are drawn at random, so both tabs have to get the same draw.
+shared type SameDraw {}
+
+SameDraw is Random {
+  fn below(self, n: Int) -> Int { 0 }
+  fn bytes(self, n: Int) -> List<u8> { List.filled(n, u8(0)) }
+}
+
+with test_tabs, Random = SameDraw {}
+
+const your_words: List<Text> = ["beach", "ghost", "bat", "sandals"]
+
+// `screen` leaves out the words in a drawing, and any element that has no words.
+fn sight(tab: BrowserTab) -> Text {
+  "{tab.title()}\n{tab.screen()}\n{tab.texts(css("svg text"))}\n{tab.count(css("*"))} elements"
+}
+
+// Goes through every screen that a player can reach in a round, up to the last moment of the
+// count. It tries out the words in `guesses`, and then says `word`.
+fn tour(tab: BrowserTab, guesses: [Str], word: Str) -> List<Text> {
+  var sights = [sight(tab)].list()
+  for text in guesses {
+    tab.type("Your word", text)
+    sights.push(sight(tab))
+  }
+
+  tab.type("Your word", "tiramisu")
+  tab.press("enter")
+  sights.push(sight(tab))
+  for step in ["How to play", "Back to the table", "See the whole menu", "forest", "Close"] {
+    tab.click(step)
+    sights.push(sight(tab))
+  }
+
+  if tab.is_visible("Call it a night") {
+    for step in [css(".last-words .theirs button:first-child"), "Call it a night", "Stay"] {
+      tab.click(step)
+      sights.push(sight(tab))
+    }
+  }
+
+  tab.type("Your word", word)
+  tab.press("enter")
+  for _ in 0..3 {
+    sights.push(sight(tab))
+    wait(450ms)
+  }
+
+  sights
+}
+
+// Each rival has said just what Dot did until this round, for which it has sealed another word.
+test "no screen gives away the sealed word or the enthusiasms, in any of the first four rounds" {
+  set_time_limit(2m)
+  rivals: List<(List<Tag>, Text, Text)> = [
+    ([:seaside, :eating, :brown, :cozy], "BREAD", "COFFEE"),
+    ([:kitchen, :drinking, :brown, :calm], "COCONUT", "PANCAKE"),
+    ([:kitchen, :drinking, :orange, :cozy], "MILK", "NEWSPAPER"),
+    ([:city, :waking, :brown, :busy], "BROOM", "CHESS"),
+  ]
+  at = each(0..4)
+  (enthusiasms, rivals_word, dots_word) = rivals[at]
+  guesses = ["c", rivals_word[..], dots_word[..]]
+
+  dot = meet_dot(said: your_words[..at])
+  dots_sights = tour(dot, guesses, your_words[at])
+  rival = resume(Saved { partner: :dot, enthusiasms, said: your_words[..at] })
+  for step, rivals_sight in tour(rival, guesses, your_words[at]) {
+    expect rivals_sight == dots_sights[step]
+  }
+
+  expect dot.texts(css(".trail .theirs")).last() == dots_word
+  expect rival.texts(css(".trail .theirs")).last() == rivals_word
+}
