@@ -4,6 +4,7 @@ import ./farewell { Farewell }
 import ./help { Help }
 import ./menu_card { MenuCard }
 import ./reaction { Reaction }
+import ./referee
 import ./scene { Scene }
 import ./tonight
 import ./trail { Trail }
@@ -17,12 +18,12 @@ view Page() {
         <Reaction/>
       </div>
       <div id="turn" tabindex="-1">
-        if tonight.evening.is_over() { <Farewell/> } else { <MenuCard/> }
+        if referee.seen.is_over() { <Farewell/> } else { <MenuCard/> }
       </div>
-      <Trail rounds={tonight.evening.rounds}/>
+      <Trail rounds={referee.seen.rounds}/>
     </main>
-    if tonight.evening.is_over() {
-      <Bill evening={tonight.evening} name={tonight.partner.title}/>
+    if referee.seen.finished is some(evening) {
+      <Bill evening={evening} name={referee.seen.partner.title}/>
     }
     <div class="light"><dialog.ConfirmDialog/></div>
   </div>
@@ -33,7 +34,7 @@ view Masthead() {
 
   <header>
     <h1>"Saying the Same Thing"</h1>
-    if not tonight.evening.is_over() and not tonight.evening.rounds.is_empty() {
+    if not referee.seen.is_over() and not referee.seen.rounds.is_empty() {
       <button
         class="ghost"
         disabled={tonight.countdown is not none}

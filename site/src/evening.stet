@@ -13,7 +13,7 @@ pub type Evening {
   pub readonly enthusiasms: List<Tag>,
   pub readonly rounds: List<Round>,
   // The word that the date has committed to for the coming round, or none once the evening is
-  // over. It's private, so no view can give it away.
+  // over. It follows from the other fields, so it's only secret from code that has no Evening.
   sealed: Word?,
 }
   // No word from an earlier round is said again, by either of them.

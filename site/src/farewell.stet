@@ -1,11 +1,12 @@
 // What takes the menu card's place when the evening is over.
 import browser
 import ./napkin { Napkin }
+import ./referee
 import ./tonight
 
 pub view Farewell() {
   <section aria-label="The napkin">
-    <Napkin rounds={tonight.evening.rounds} name={tonight.partner.title}/>
+    <Napkin rounds={referee.seen.rounds} name={referee.seen.partner.title}/>
     <div class="row">
       <button class="primary" on.click={tonight.meet_someone_new()}>"Another date"</button>
       <button on.click={save_napkin()}>"Keep the napkin"</button>

@@ -3,6 +3,7 @@ import random
 import ./browsing { idea_count, ideas, tagged }
 import ./collection { all_words }
 import ./pickers { TagButtons, WordButtons }
+import ./referee
 import ./rounds { Round }
 import ./tags { Tag }
 import ./tonight
@@ -15,7 +16,7 @@ pub view MenuCard() {
   var openers = random_words()
   var is_browsing = false
 
-  live rounds = tonight.evening.rounds
+  live rounds = referee.seen.rounds
   live last = @rounds.last()
   live offered = if not @chosen_tags.is_empty() {
     tagged(all_words, @rounds, @chosen_tags)
@@ -77,7 +78,7 @@ fn random_words() -> List<Word> {
 view Opening() {
   <h2>"Break the ice with any word."</h2>
   <p class="intro">
-    "You and {tonight.partner.title} each say a word at the same moment. Then you both look for one "
+    "You and {referee.seen.partner.title} each say a word at the same moment. Then you both look for one "
     <em>"between"</em>
     " those two, and again, until you blurt out the same thing."
   </p>
@@ -116,7 +117,7 @@ view DraftTags(word: Word?, last: Round?) {
       <span><span class="theirs">"◆"</span> "with {round.theirs.name}."</span>
       <span>"Press a tag to browse."</span>
     } else {
-      "{tonight.partner.title} has already chosen. It's in the envelope."
+      "{referee.seen.partner.title} has already chosen. It's in the envelope."
     }
   </p>
 }

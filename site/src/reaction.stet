@@ -1,21 +1,21 @@
 // What the date makes of the evening so far.
 import ./closeness { closeness, warmth }
+import ./referee
 import ./scoring { noticed }
 import ./small_talk { remark }
-import ./tonight
 
 const most_noticed_shown = 6
 
 pub view Reaction() {
-  live rounds = tonight.evening.rounds
+  live rounds = referee.seen.rounds
   live tastes = noticed(@rounds)
 
   <div class="reaction" role="status">
-    <p class="remark">"“{remark(tonight.partner, @rounds, tonight.evening.is_over())}”"</p>
+    <p class="remark">"“{remark(referee.seen.partner, @rounds, referee.seen.is_over())}”"</p>
     if @rounds.last() is some(last) {
       percent = closeness(last)
       <p class="sr-only">
-        "You said {last.yours.name}, and {tonight.partner.title} said {last.theirs.name}."
+        "You said {last.yours.name}, and {referee.seen.partner.title} said {last.theirs.name}."
       </p>
       <p class="closeness">
         <span class="gauge"><span style.width="{percent}%"></span></span>
@@ -25,7 +25,7 @@ pub view Reaction() {
   </div>
   if not @tastes.is_empty() {
     <p class="noticed">
-      "{tonight.partner.title} thinks you like "
+      "{referee.seen.partner.title} thinks you like "
       <b>{@tastes[..min(@tastes.size, most_noticed_shown)].map(tag => tag.name).join(", ")}</b>
     </p>
   }

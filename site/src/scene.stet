@@ -1,17 +1,18 @@
 // The view across the table.
 import ./closeness { closeness }
 import ./portrait { Portrait, heart }
+import ./referee
 import ./scenery { Backdrop, Table }
 import ./tonight
 import ./words { Word }
 
 pub view Scene() {
-  live rounds = tonight.evening.rounds
+  live rounds = referee.seen.rounds
   live last_closeness = @rounds.last().map(round => closeness(round))
   live description = if @last_closeness is some(percent) {
-    "{tonight.partner.title} across the table, with a smile of {percent}%"
+    "{referee.seen.partner.title} across the table, with a smile of {percent}%"
   } else {
-    "{tonight.partner.title} across the table, looking nervous"
+    "{referee.seen.partner.title} across the table, looking nervous"
   }
 
   <div id="scene" class="scene">
@@ -19,21 +20,21 @@ pub view Scene() {
       <Backdrop/>
       <g transform="translate(320 164)">
         <Portrait
-          partner={tonight.partner}
+          partner={referee.seen.partner}
           closeness={@last_closeness}
           is_counting={tonight.countdown is not none}
         />
       </g>
       <Table round_count={@rounds.size}/>
-      if not tonight.evening.is_over() { <Envelope key={@rounds.size}/> }
-      if tonight.evening.is_matched() { <Hearts/> }
+      if not referee.seen.is_over() { <Envelope key={@rounds.size}/> }
+      if referee.seen.is_matched() { <Hearts/> }
     </svg>
     if tonight.countdown is some(count) {
       <p class="bubble yours" aria-hidden="true" key={count}>"{count}…"</p>
       <p class="bubble theirs" aria-hidden="true" key={count}>"{count}…"</p>
     } else if @rounds.last() is some(last) {
       <p class="bubble yours"><Spoken speaker="You" word={last.yours}/></p>
-      <p class="bubble theirs"><Spoken speaker={tonight.partner.title} word={last.theirs}/></p>
+      <p class="bubble theirs"><Spoken speaker={referee.seen.partner.title} word={last.theirs}/></p>
     }
   </div>
 }
@@ -53,7 +54,7 @@ view Envelope() {
       <path d="M-59 -35L0 -4L59 -35" fill="none" stroke="#dcc6a8" stroke-width="1.5"/>
       <circle cy="-6" r="11" fill="#b0234a"/>
       <path d={heart} transform="translate(0 -6) scale(0.55)" fill="#ffc9d4"/>
-      <text y="24">"{tonight.partner.title}'s next word"</text>
+      <text y="24">"{referee.seen.partner.title}'s next word"</text>
     </g>
   </g>
 }

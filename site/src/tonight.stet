@@ -1,20 +1,13 @@
-// The page's state: who's across the table, how the evening is going, and what's being typed.
-import storage
+// The player's turn: what's being typed, the count before it's said, and coming and going.
 import widgets/dialog
 import ./collection { all_words }
-import ./evening { Evening, Refusal }
+import ./evening { Refusal }
 import ./lookup { find_word }
-import ./partners { random_enthusiasms, random_partner }
-import ./saved { Saved }
+import ./referee
 import ./words { Word }
 
 const beat = 400ms
 
-// Each tab has a date of its own, so two tabs can't talk over each other.
-live saved = storage.slot<Saved?>("evening", none, area: :tab)
-
-pub var partner = @saved.value?.partner else random_partner()
-pub var evening = @saved.value?.replay() else new_evening()
 pub var draft = ""
 pub var complaint: Text? = none
 
@@ -22,14 +15,6 @@ pub var complaint: Text? = none
 pub var countdown: Int? = none
 
 pub live drafted_word = find_word(all_words, @draft)
-
-task save {
-  restart on @partner, @evening
-
-  @saved.set(Saved.of(@partner, @evening))
-}
-
-fn new_evening() -> Evening { Evening(all_words, random_enthusiasms()) }
 
 pub fn set_draft(text: Str) {
   if @countdown is not none { return }
@@ -57,7 +42,7 @@ fn check_draft() -> Word? {
     return none
   }
 
-  @complaint = @evening.refusal_of(word).map(refusal => excuse(refusal, word))
+  @complaint = referee.refusal_of(word).map(refusal => excuse(refusal, word))
   if @complaint is none { word } else { none }
 }
 
@@ -75,7 +60,7 @@ pub action speak() {
 
   @countdown = none
   @draft = ""
-  @evening.say(word) catch refusal { @complaint = excuse(refusal, word) }
+  referee.say(word) catch refusal { @complaint = excuse(refusal, word) }
 }
 
 pub action ask_to_leave() {
@@ -88,13 +73,12 @@ pub action ask_to_leave() {
     decline: "Stay",
   )
   if not is_sure { return }
-  @evening.leave()
+  referee.leave()
   Window.focus("turn")
 }
 
 pub fn meet_someone_new() {
-  @partner = @partner.next()
-  @evening = new_evening()
+  referee.meet_someone_new()
   set_draft("")
   Window.scroll_into_view("scene")
 }

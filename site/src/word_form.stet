@@ -1,12 +1,13 @@
 import widgets/combobox
 import ./collection { all_words }
 import ./lookup { suggestions }
+import ./referee
 import ./rounds { was_said }
 import ./tonight
 
 pub view WordForm() {
   live options = suggestions(all_words, tonight.draft)
-  live spent = @options.filter(word => was_said(word, tonight.evening.rounds))
+  live spent = @options.filter(word => was_said(word, referee.seen.rounds))
 
   // Enter completes half a word, and says a whole one.
   live mode: combobox.Mode = if tonight.drafted_word is none { :auto_highlight } else { :suggest }
