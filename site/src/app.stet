@@ -1,5 +1,6 @@
 import widgets/dialog
 import ./bill { Bill }
+import ./evening { Evening }
 import ./farewell { Farewell }
 import ./help { Help }
 import ./menu_card { MenuCard }
@@ -8,6 +9,17 @@ import ./referee
 import ./scene { Scene }
 import ./tonight
 import ./trail { Trail }
+
+// These hold for every handler, action and task, including any that's added later. An evening is
+// begun and changed only by the referee's functions, whose claims keep the date to its word.
+claim never uses Evening.new except [referee.first_evening, referee.meet_someone_new]
+claim never uses Evening.say except [referee.first_evening, referee.say]
+claim never uses Evening.leave except [referee.first_evening, referee.leave]
+claim never uses referee.first_evening except [referee.evening]
+
+// A round is played only with the word that was in the field, and nobody leaves without agreeing.
+claim before referee.say(word) { tonight.check_draft returned some(word) }
+claim before referee.leave() { dialog.confirm returned true }
 
 view Page() {
   <div class="restaurant dark">

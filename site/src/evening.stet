@@ -32,8 +32,24 @@ pub type Evening {
   claim every at, round in @rounds {
     if round.is_match() { at == @rounds.size - 1 and @sealed is none }
   }
+  claim every method { keeps_its_word(old self, self) }
+
+// It's still the same date, who has either done nothing, or been left, or said the sealed word.
+pub spec fn keeps_its_word(was: Evening, now: Evening) -> Bool {
+  is_untouched = now.rounds == was.rounds and now.sealed == was.sealed
+  is_left = now.rounds == was.rounds and now.sealed is none
+  has_spoken = was.sealed is some(sealed)
+    and now.rounds.last() is some(last)
+    and last.theirs == sealed
+    and now.rounds == was.rounds + [last]
+
+  now.menu == was.menu
+    and now.enthusiasms == was.enthusiasms
+    and (is_untouched or is_left or has_spoken)
+}
 
 pub fn Evening.new(take menu: List<Word>, take enthusiasms: List<Tag>) -> Evening {
+  claim result.menu == menu and result.enthusiasms == enthusiasms
   claim result.rounds.is_empty() and result.is_over() == menu.is_empty()
 
   sealed = choose(menu, Outlook { enthusiasms, earlier: [] })
@@ -62,7 +78,6 @@ pub fn Evening.refusal_of(self, word: Word) -> Refusal? {
 pub fn Evening.say(edit self, word: Word) {
   claim succeeds == (not old @is_over() and @menu.has(word) and not was_said(word, old @rounds))
   claim if fails { identical(self, old self) }
-  claim @menu == old @menu and @enthusiasms == old @enthusiasms
   claim if succeeds and old @sealed is some(theirs) {
     @rounds == old @rounds + [Round { yours: word, theirs }]
   }

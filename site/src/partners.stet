@@ -16,6 +16,8 @@ pub fn random_partner() -> Partner { Partner.all[Random.below(Partner.all.size)]
 
 // A date loves one place, one use, one color and one mood.
 pub fn random_enthusiasms() -> List<Tag> {
+  claim result.map(tag => tag.kind) == [:place, :use, :color, :mood]
+
   Kind.all.map(kind => {
     choices = tags_of(kind)
     choices[Random.below(choices.size)]

@@ -2,7 +2,7 @@
 // enthusiasms or work out the sealed word, so keep it small.
 import storage
 import ./collection { all_words }
-import ./evening { Evening, Refusal }
+import ./evening { Evening, Refusal, keeps_its_word }
 import ./partners { random_enthusiasms, random_partner }
 import ./saved { Saved }
 import ./seen { Seen }
@@ -12,7 +12,7 @@ import ./words { Word }
 live saved = storage.slot<Saved?>("evening", none, area: :tab)
 
 var partner = @saved.value?.partner else random_partner()
-var evening = @saved.value?.replay() else new_evening()
+var evening = first_evening()
 
 pub live seen = Seen.of(@partner, @evening)
 
@@ -22,15 +22,48 @@ task save {
   @saved.set(Saved.of(@partner, @evening))
 }
 
+fn first_evening() -> Evening { @saved.value?.replay() else new_evening() }
+
 fn new_evening() -> Evening { Evening(all_words, random_enthusiasms()) }
 
-pub fn refusal_of(word: Word) -> Refusal? { @evening.refusal_of(word) }
+pub fn refusal_of(word: Word) -> Refusal? {
+  // This ties the answer to `gives_nothing_away`, so that it can't come to depend on a secret.
+  claim result == @evening.refusal_of(word)
 
-pub fn say(word: Word) { @evening.say(word) }
+  @evening.refusal_of(word)
+}
 
-pub fn leave() { @evening.leave() }
+pub fn say(word: Word) {
+  claim keeps_its_word(old @evening, @evening)
+  claim succeeds == ((old @evening).refusal_of(word) is none)
+  claim if fails refusal { (old @evening).refusal_of(word) == refusal }
+  claim if fails { identical(@evening, old @evening) }
+  claim if succeeds {
+    @evening.rounds.size == old @evening.rounds.size + 1 and @evening.rounds.last()?.yours == word
+  }
+
+  @evening.say(word)
+}
+
+pub fn leave() {
+  claim @evening.is_over() and @evening.rounds == old @evening.rounds
+  claim keeps_its_word(old @evening, @evening)
+
+  @evening.leave()
+}
 
 pub fn meet_someone_new() {
+  // A date who has a word sealed can't be swapped for another.
+  claim if not (old @evening).is_over() { identical(@evening, old @evening) }
+
+  // The last bill gave away the old enthusiasms, so the new ones come from a draw of their own.
+  claim if (old @evening).is_over() {
+    @evening.rounds.is_empty()
+      and @evening.menu == all_words
+      and any random_enthusiasms() returned drawn { @evening.enthusiasms == drawn }
+  }
+
+  if not @evening.is_over() { return }
   @partner = @partner.next()
   @evening = new_evening()
 }
