@@ -1,6 +1,7 @@
 // How the date scores a word. Every point is credited to one of the word's tags for a stated
 // reason, and a score is only ever the sum of those credits, so the explanation can't drift from
 // the choice.
+import ./price_list { is_as_good, is_best_link, itemizes, link_points, links_to_both }
 import ./rounds { Round }
 import ./tags { Tag }
 import ./words { Word }
@@ -32,9 +33,35 @@ pub fn hunch_points(mention_count: Size) -> Int {
   (mention_count - 1).clamp(0, most_hunch_points)
 }
 
-fn shared_with(word: Word, other: Word) -> List<Tag> { word.tags.filter(tag => other.has(tag)) }
+spec fn is_in_order(tags: [Tag]) -> Bool {
+  every later in 0..tags.size {
+    every earlier in 0..later { Int(tags[earlier]) < Int(tags[later]) }
+  }
+}
+
+fn shared_with(word: Word, other: Word) -> List<Tag> {
+  claim every tag: Tag {
+    result.has(tag) == (word.tags.has(tag) and other.tags.has(tag))
+  }
+
+  claim is_in_order(result)
+
+  word.tags.filter(tag => other.has(tag))
+}
 
 fn links(shared: [Tag], side: Side, is_bridge: Bool) -> List<Credit> {
+  proved require is_in_order(shared)
+  claim result.size == shared.size
+  claim every at, credit in result {
+    is_best = is_bridge and every other in shared { is_as_good(credit.tag, other) }
+    credit.tag == shared[at]
+      and if is_best {
+        credit.reason == :strongest_link(side) and credit.points == 3 * link_points(credit.tag)
+      } else {
+        credit.reason == :link(side) and credit.points == link_points(credit.tag)
+      }
+  }
+
   strongest = shared.max_by(tag => tag.kind.weight)
   shared.map(tag => if is_bridge and tag == strongest {
     Credit { tag, reason: :strongest_link(side), points: tag.kind.weight * strongest_link_factor }
@@ -46,13 +73,28 @@ fn links(shared: [Tag], side: Side, is_bridge: Bool) -> List<Credit> {
 // When a word reaches both sides, its strongest link to each counts extra. That favors a word
 // that's between the two over one that's merely very like either of them.
 fn Outlook.links(self, word: Word) -> List<Credit> {
+  claim itemizes(result, word, self, reason => reason is :strongest_link(_) | :link(_))
+
   last = @earlier.last() else return []
   (yours, theirs) = (shared_with(word, last.yours), shared_with(word, last.theirs))
   is_bridge = not yours.is_empty() and not theirs.is_empty()
+  prove is_bridge == links_to_both(word, self)
+  prove every tag: Tag {
+    is_best_link(tag, :yours, word, self)
+      == (is_bridge and every other in yours { is_as_good(tag, other) })
+  }
+
+  prove every tag: Tag {
+    is_best_link(tag, :theirs, word, self)
+      == (is_bridge and every other in theirs { is_as_good(tag, other) })
+  }
+
   links(yours, :yours, is_bridge) + links(theirs, :theirs, is_bridge)
 }
 
 fn Outlook.tilts(self, word: Word) -> List<Credit> {
+  claim itemizes(result, word, self, reason => reason is :enthusiasm)
+
   word.tags
     .filter(tag => @enthusiasms.has(tag))
     .map(tag => Credit { tag, reason: :enthusiasm, points: enthusiasm_points })
@@ -64,27 +106,14 @@ fn Outlook.hunch(self, tag: Tag) -> Credit {
 }
 
 fn Outlook.hunches(self, word: Word) -> List<Credit> {
+  claim itemizes(result, word, self, reason => reason is :hunch(_))
+
   word.tags.map(tag => @hunch(tag)).filter(credit => credit.points > 0)
 }
 
-// The reason that a credit gives is a fact about the evening so far.
-spec fn is_true(credit: Credit, outlook: Outlook) -> Bool {
-  match credit.reason {
-    :strongest_link(:yours) | :link(:yours) =>
-      outlook.earlier.last() is some(last) and last.yours.tags.has(credit.tag)
-    :strongest_link(:theirs) | :link(:theirs) =>
-      outlook.earlier.last() is some(last) and last.theirs.tags.has(credit.tag)
-    :enthusiasm => outlook.enthusiasms.has(credit.tag)
-    :hunch(count) =>
-      count >= 2 and count == outlook.earlier.count(round => round.yours.tags.has(credit.tag))
-  }
-}
-
 pub fn Outlook.credits(self, word: Word) -> List<Credit> {
-  // An explanation never names a tag that the word lacks, or gives a false reason.
-  claim every credit in result {
-    word.tags.has(credit.tag) and is_true(credit, self) and credit.points > 0
-  }
+  // An explanation has every line that the word has earned, once, and no other.
+  claim itemizes(result, word, self, _ => true)
 
   @links(word) + @tilts(word) + @hunches(word)
 }

@@ -1,7 +1,13 @@
 import ./tags { Tag }
 
+// These are in Tag's order, so none is listed twice and earns double.
+pub type Tags = List<Tag>
+  where every later in 0..it.size {
+    every earlier in 0..later { Int(it[earlier]) < Int(it[later]) }
+  }
+
 // Two words are the same word if they have the same name.
-pub data Word { key name: Text, picture: Text, tags: List<Tag> }
+pub data Word { key name: Text, picture: Text, tags: Tags }
 
 pub fn Word.has(self, tag: Tag) -> Bool { @tags.has(tag) }
 
