@@ -1,6 +1,6 @@
 // One date, from the first word to the last. Its fields can only be changed here, and the claims
 // on the type hold the whole page to the rules of the game.
-import ./choosing { choose, is_best }
+import ./choosing { choose, is_choice }
 import ./rounds { Round, was_said }
 import ./scoring { Outlook }
 import ./tags { Tag }
@@ -22,10 +22,10 @@ pub type Evening {
   }
   // Each of the date's words had the highest score, going only by the rounds before it.
   claim every at, round in @rounds {
-    is_best(round.theirs, @menu, Outlook { enthusiasms: @enthusiasms, earlier: @rounds[..at] })
+    is_choice(round.theirs, @menu, Outlook { enthusiasms: @enthusiasms, earlier: @rounds[..at] })
   }
   claim if @sealed is some(word) {
-    is_best(word, @menu, Outlook { enthusiasms: @enthusiasms, earlier: @rounds })
+    is_choice(word, @menu, Outlook { enthusiasms: @enthusiasms, earlier: @rounds })
   }
   claim every round in @rounds { @menu.has(round.yours) }
   // A match is the end of the evening.
@@ -113,4 +113,14 @@ pub proof fn no_name_comes_back(evening: Evening, earlier: Int, later: Int) {
   spec second = evening.rounds[later]
   claim second.yours.name != first.yours.name and second.yours.name != first.theirs.name
   claim second.theirs.name != first.yours.name and second.theirs.name != first.theirs.name
+}
+
+// Two evenings that have gone the same way so far get the same word from the date, whatever the
+// player says in that round or after it.
+pub proof fn cannot_peek(one: Evening, other: Evening, at: Int) {
+  require one.menu == other.menu and one.enthusiasms == other.enthusiasms
+  require 0 <= at < min(one.rounds.size, other.rounds.size)
+  require one.rounds[..at] == other.rounds[..at]
+
+  claim one.rounds[at].theirs == other.rounds[at].theirs
 }

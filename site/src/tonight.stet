@@ -32,7 +32,7 @@ fn excuse(refusal: Refusal, word: Word) -> Text {
 
 // Returns the word in the field if it may be said, and otherwise tells the player what's wrong.
 fn check_draft() -> Word? {
-  claim if result is some(word) { find_word(all_words, @draft) == word }
+  claim if result is some(word) { @drafted_word == word }
 
   word = copy @drafted_word else {
     @complaint = if @draft.is_blank() {
