@@ -60,6 +60,11 @@ pub fn Evening.is_over(self) -> Bool { @sealed is none }
 
 pub fn Evening.is_matched(self) -> Bool { @rounds.last() is some(last) and last.is_match() }
 
+// There's been a match, or no word is left.
+pub spec fn Evening.has_run_its_course(self) -> Bool {
+  @is_matched() or every word in @menu { was_said(word, @rounds) }
+}
+
 // What the date had to go on when choosing a word for the round at this position.
 pub fn Evening.outlook_before(self, at: Int) -> Outlook {
   require 0 <= at <= @rounds.size
@@ -78,13 +83,9 @@ pub fn Evening.refusal_of(self, word: Word) -> Refusal? {
 pub fn Evening.say(edit self, word: Word) {
   claim succeeds == (not old @is_over() and @menu.has(word) and not was_said(word, old @rounds))
   claim if fails { identical(self, old self) }
+  claim if succeeds { @is_over() == @has_run_its_course() }
   claim if succeeds and old @sealed is some(theirs) {
     @rounds == old @rounds + [Round { yours: word, theirs }]
-  }
-
-  // The evening goes on until there's a match, or no word is left.
-  claim if succeeds {
-    @is_over() == (@is_matched() or every other in @menu { was_said(other, @rounds) })
   }
 
   if @refusal_of(word) is some(refusal) { fail refusal }
@@ -123,4 +124,18 @@ pub proof fn cannot_peek(one: Evening, other: Evening, at: Int) {
   require one.rounds[..at] == other.rounds[..at]
 
   claim one.rounds[at].theirs == other.rounds[at].theirs
+}
+
+// So if the player says the same words again, so does the date.
+pub proof fn follows_from_your_words(one: Evening, other: Evening, count: Int) {
+  require one.menu == other.menu and one.enthusiasms == other.enthusiasms
+  require 0 <= count <= min(one.rounds.size, other.rounds.size)
+  require every at in 0..count { one.rounds[at].yours == other.rounds[at].yours }
+
+  claim one.rounds[..count] == other.rounds[..count]
+
+  if count > 0 {
+    follows_from_your_words(one, other, count - 1)
+    cannot_peek(one, other, count - 1)
+  }
 }

@@ -2,7 +2,7 @@
 // same when the player's are said again, so nothing in storage can get around the rules.
 import json { Json }
 import ./collection
-import ./evening { Evening }
+import ./evening { Evening, follows_from_your_words }
 import ./partners { Partner }
 import ./tags { Tag }
 
@@ -15,7 +15,16 @@ pub data Saved {
 
 pub Saved is Json
 
+spec fn is_record_of(saved: Saved, evening: Evening) -> Bool {
+  saved.enthusiasms == evening.enthusiasms
+    and saved.said.size == evening.rounds.size
+    and (every at, round in evening.rounds { round.yours.name == saved.said[at] })
+    and (not saved.is_over or evening.is_over())
+}
+
 pub fn Saved.of(partner: Partner, evening: Evening) -> Saved {
+  claim is_record_of(result, evening) and result.is_over == evening.is_over()
+
   Saved {
     partner,
     enthusiasms: evening.enthusiasms,
@@ -26,11 +35,39 @@ pub fn Saved.of(partner: Partner, evening: Evening) -> Saved {
 
 // This is none if the words can't have been said in that order.
 pub fn Saved.replay(self) -> Evening? {
+  claim if result is some(evening) {
+    evening.menu == collection.all_words and is_record_of(self, evening)
+  }
+
+  // Unless the player had left, it's over only if the rules ended it.
+  claim if result is some(evening) and not @is_over {
+    evening.is_over() == evening.has_run_its_course()
+  }
+
   var evening = Evening(collection.all_words, @enthusiasms)
-  for name in @said {
+  for at, name in @said {
+    invariant evening.menu == collection.all_words and evening.enthusiasms == @enthusiasms
+    invariant evening.rounds.size == at and evening.is_over() == evening.has_run_its_course()
+    invariant every earlier in 0..at { evening.rounds[earlier].yours.name == @said[earlier] }
+
     evening.say(try collection.named(name)) catch _ { return none }
   }
 
   if @is_over { evening.leave() }
   evening
+}
+
+// A reload can't get a different word out of the date, for a past round or for the coming one.
+// It relies on no name being listed twice, which collection.tests checks.
+pub proof fn comes_back_the_same(partner: Partner, was: Evening, now: Evening) {
+  require was.menu == collection.all_words
+  require every one in was.menu {
+    every other in was.menu { one.name != other.name or one == other }
+  }
+
+  require Saved.of(partner, was).replay() == now
+
+  claim now == was
+
+  follows_from_your_words(was, now, was.rounds.size)
 }
