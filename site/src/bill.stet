@@ -16,32 +16,28 @@ pub view Bill(evening: Evening, name: Str) {
     </p>
     <ol class="receipts">
       for at in 0..evening.rounds.size {
-        <Receipt
-          number={at + 1}
-          name={name}
-          explanation={explain(evening, at)}
-          previous={copy evening.rounds[..at].last()}
-        />
+        <Receipt number={at + 1} name={name} explanation={explain(evening, at)}/>
       }
     </ol>
   </section>
 }
 
-view Receipt(number: Int, name: Str, explanation: Explanation, previous: Round?) {
+view Receipt(number: Int, name: Str, explanation: Explanation) {
+  live previous = explanation.previous
   live theirs = explanation.theirs
   live yours = explanation.yours
 
   <li class="receipt light">
     <p class="occasion">
       "Round {number} · "
-      if previous is some(round) {
+      if @previous is some(round) {
         "{round.yours.shouted()} + {round.theirs.shouted()}"
       } else {
         "breaking the ice"
       }
     </p>
     <h3 class="theirs">"{@theirs.word.picture} {@theirs.word.shouted()}"</h3>
-    <Items tally={@theirs} name={name} previous={previous}/>
+    <Items tally={@theirs} name={name} previous={@previous}/>
     if explanation.runner_up is some(rival) {
       <p class="note">
         if rival.score == @theirs.score {
@@ -61,7 +57,7 @@ view Receipt(number: Int, name: Str, explanation: Explanation, previous: Round?)
         <summary class="yours">
           "Your {@yours.word.shouted()}: {@yours.score}, ranked #{explanation.your_place}"
         </summary>
-        <Items tally={@yours} name={name} previous={previous}/>
+        <Items tally={@yours} name={name} previous={@previous}/>
       </details>
     }
   </li>

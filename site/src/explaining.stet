@@ -1,13 +1,16 @@
 // Why the date said what it did, for when the evening is over.
-import ./choosing { choose }
+import ./choosing { choose, is_choice }
 import ./evening { Evening }
-import ./rounds { was_said }
+import ./price_list { itemizes }
+import ./rounds { Round, was_said }
 import ./scoring { Credit, Outlook }
 import ./words { Word }
 
 pub data Tally { word: Word, credits: List<Credit>, score: Int }
 
 pub data Explanation {
+  // The two words that the links lead to. The first round has none.
+  previous: Round?,
   theirs: Tally,
   // The player's word, scored as the date would have scored it, and its place among all the words
   // that could be said. Words with equal scores share a place.
@@ -22,27 +25,64 @@ fn tally(word: Word, outlook: Outlook) -> Tally {
   Tally { word, credits: outlook.credits(word), score: outlook.score(word) }
 }
 
+// It's about this word, has just the lines that the word has earned, and they add up to its score.
+spec fn accounts_for(tally: Tally, word: Word, outlook: Outlook) -> Bool {
+  tally.word == word
+    and itemizes(tally.credits, word, outlook, _ => true)
+    and tally.score == tally.credits.sum(credit => credit.points)
+    and tally.score == outlook.score(word)
+}
+
 pub fn explain(evening: Evening, at: Int) -> Explanation {
   require 0 <= at < evening.rounds.size
-  spec before = evening.outlook_before(at)
+  spec said = evening.rounds[at]
+  spec before = Outlook { enthusiasms: evening.enthusiasms, earlier: evening.rounds[..at] }
 
-  // It's about the word that was said, and lists the credits that it was chosen by.
-  claim result.theirs.word == evening.rounds[at].theirs
-  claim result.theirs.credits == before.credits(result.theirs.word)
-  claim result.theirs.score == result.theirs.credits.sum(credit => credit.points)
+  // Each side is about the word that was said, and the links lead to the round before.
+  claim accounts_for(result.theirs, said.theirs, before)
+  claim accounts_for(result.yours, said.yours, before)
+  claim result.previous == if at == 0 { none } else { some(evening.rounds[at - 1]) }
 
-  // No word that the date could have said beats that total.
+  // No word that the date could have said beats its total.
   claim every rival in evening.menu {
-    was_said(rival, evening.rounds[..at]) or before.score(rival) <= result.theirs.score
+    was_said(rival, before.earlier)
+      or before.credits(rival).sum(credit => credit.points) <= result.theirs.score
   }
 
   claim result.yours.score <= result.theirs.score
+  claim result.your_place
+    == 1 + evening.menu.count(
+      rival => not was_said(rival, before.earlier) and before.score(rival) > result.yours.score
+    )
+
+  // The runner-up is the best of the rest, and there's one unless no other word was left.
+  claim if result.runner_up is some(second) {
+    accounts_for(second, second.word, before)
+      and second.word != said.theirs
+      and evening.menu.has(second.word)
+      and not was_said(second.word, before.earlier)
+  }
+
+  claim every rival in evening.menu {
+    rival == said.theirs
+      or was_said(rival, before.earlier)
+      or (result.runner_up is some(second) and before.score(rival) <= second.score)
+  }
+
+  // After the first round, a date with no enthusiasms says `untilted`, or else the same word.
+  claim result.untilted != said.theirs
+  claim if at == 0 {
+    result.untilted is none
+  } else {
+    is_choice(result.untilted else said.theirs, evening.menu, Outlook { ..before, enthusiasms: [] })
+  }
 
   round = evening.rounds[at]
   outlook = evening.outlook_before(at)
   yours = tally(round.yours, outlook)
   rivals = evening.menu.filter(word => word != round.theirs)
   Explanation {
+    previous: outlook.earlier.last(),
     theirs: tally(round.theirs, outlook),
     your_place: 1 + count_above(yours.score, evening.menu, outlook),
     yours,
