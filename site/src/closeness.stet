@@ -5,15 +5,20 @@ import ./tags { Tag }
 pub type Percent = Int where 0 <= it <= 100
 
 pub fn shared_tags(round: Round) -> List<Tag> {
+  claim every tag: Tag {
+    result.has(tag) == (round.yours.tags.has(tag) and round.theirs.tags.has(tag))
+  }
+
   round.yours.tags.filter(tag => round.theirs.has(tag))
 }
 
 // This is the share of the two words' tags that both of them have. Only a match earns 100.
 pub fn closeness(round: Round) -> Percent {
-  claim (result == 100) == round.is_match()
-  claim if not round.is_match() {
-    (result == 0) == every tag in round.yours.tags { not round.theirs.has(tag) }
-  }
+  spec in_common = round.yours.tags.count(tag => round.theirs.tags.has(tag))
+  spec in_all = round.yours.tags.size + round.theirs.tags.size
+  claim (result == 100) == (round.yours.name == round.theirs.name)
+  claim if result < 100 { (result == 0) == (in_common == 0) }
+  claim if 0 < result < 100 { result == max(1, min(99, 100 * 2 * in_common / in_all)) }
 
   if round.is_match() { return 100 }
   shared = shared_tags(round).size

@@ -73,6 +73,14 @@ pub fn Evening.outlook_before(self, at: Int) -> Outlook {
 }
 
 pub fn Evening.refusal_of(self, word: Word) -> Refusal? {
+  // The player is never given a false reason.
+  claim match result {
+    some(:evening_is_over) => @sealed is none
+    some(:not_on_the_menu) => not @menu.has(word)
+    some(:already_said) => was_said(word, @rounds)
+    none => @sealed is not none and @menu.has(word) and not was_said(word, @rounds)
+  }
+
   if @is_over() { return :evening_is_over }
   if not @menu.has(word) { return :not_on_the_menu }
   if was_said(word, @rounds) { return :already_said }
@@ -84,6 +92,7 @@ pub fn Evening.say(edit self, word: Word) {
   claim succeeds == (not old @is_over() and @menu.has(word) and not was_said(word, old @rounds))
   claim if fails { identical(self, old self) }
   claim if succeeds { @is_over() == @has_run_its_course() }
+  claim if succeeds and old @sealed is some(theirs) { @is_matched() == (word.name == theirs.name) }
   claim if succeeds and old @sealed is some(theirs) {
     @rounds == old @rounds + [Round { yours: word, theirs }]
   }

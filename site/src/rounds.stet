@@ -9,4 +9,12 @@ pub fn Round.includes(self, word: Word) -> Bool {
   @yours.name == word.name or @theirs.name == word.name
 }
 
-pub fn was_said(word: Word, rounds: [Round]) -> Bool { rounds.any(round => round.includes(word)) }
+// Many claims are worded with this, so it has one of its own.
+pub fn was_said(word: Word, rounds: [Round]) -> Bool {
+  claim result
+    == (rounds.map(round => round.yours.name) + rounds.map(round => round.theirs.name)).has(
+      word.name
+    )
+
+  rounds.any(round => round.includes(word))
+}

@@ -23,7 +23,11 @@ pub data Credit { tag: Tag, reason: Reason, points: Int }
 // All that the date may take into account. The word that the player is about to say isn't here.
 pub data Outlook { enthusiasms: List<Tag>, earlier: List<Round> }
 
-pub fn mentions(tag: Tag, rounds: [Round]) -> Size { rounds.count(round => round.yours.has(tag)) }
+pub fn mentions(tag: Tag, rounds: [Round]) -> Size {
+  claim result == rounds.count(round => round.yours.tags.has(tag))
+
+  rounds.count(round => round.yours.has(tag))
+}
 
 // One mention could be chance. Each one after it makes the date a little surer.
 pub fn hunch_points(mention_count: Size) -> Int {
@@ -122,6 +126,8 @@ pub fn Outlook.score(self, word: Word) -> Int { @credits(word).sum(credit => cre
 
 // The tags that the date believes the player likes, with the surest first.
 pub fn noticed(rounds: [Round]) -> List<Tag> {
+  claim every tag in Tag.all { result.has(tag) == (mentions(tag, rounds) >= 2) }
+
   Tag.all
     .filter(tag => hunch_points(mentions(tag, rounds)) > 0)
     .sorted_by(tag => -mentions(tag, rounds))

@@ -31,10 +31,24 @@ pub fn stop_for(rounds: [Round], at: Int) -> Stop {
   claim (result.yours == result.theirs) == rounds[at].is_match()
   claim result.yours <= result.theirs
 
+  // However long the evening, no round falls off the napkin.
+  claim 0 < result.yours and result.theirs < napkin_width and 0 < result.y < napkin_height(rounds)
+
   percent = closeness(rounds[at])
   half_gap = if percent == 100 { 0 } else { narrowest_half_gap + 100 - percent }
   center = middle + drift[at % drift.size]
   Stop { yours: center - half_gap, theirs: center + half_gap, y: start.y + (at + 1) * step(rounds) }
+}
+
+// Later rounds are lower down, and the trails are nearer in a round that was closer.
+pub proof fn shows_the_way(rounds: [Round], one: Int, other: Int) {
+  require 0 <= one < rounds.size and 0 <= other < rounds.size
+
+  spec a = stop_for(rounds, one)
+  spec b = stop_for(rounds, other)
+  claim (one < other) == (a.y < b.y)
+  claim (closeness(rounds[one]) > closeness(rounds[other]))
+    == (a.theirs - a.yours < b.theirs - b.yours)
 }
 
 // A short evening is spread out to fill a square napkin, and a long one unfolds it.
