@@ -4,9 +4,10 @@ stet 56 sha384:658c0ceddce032c2ec93ad0d6c2df790ca35b82e3f3ce2910de0543e517042ed5
 limits site
   may connect to self
 
-  // What's saved includes the enthusiasms, so no view may read it. The browser's own API could
-  // reach it too, and is only needed to save the napkin.
+  // What's saved includes the enthusiasms, so no view may read it.
   only site/src/referee may use Storage
-  only site/src/farewell may use browser.Page, browser.Elements
+
+  // These are all that the referee offers. Each has claims, which anything new would need too.
+  only site/src/referee may use site/src/referee.stet except site/src/referee.seen, site/src/referee.refusal_of, site/src/referee.say, site/src/referee.leave, site/src/referee.meet_someone_new
 
 ui site/
