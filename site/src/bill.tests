@@ -1,6 +1,6 @@
 import test_tabs { BrowserTab, css }
 import ./saved { Saved }
-import ./visits { meet_dot, resume, say }
+import ./visits { long_evening, meet_dot, resume, say }
 
 with test_tabs
 
@@ -71,4 +71,58 @@ test "a receipt says when enthusiasms changed the date's mind" {
 
   expect on_receipt(tab, 2, "h3") == ["🥥 COCONUT"]
   expect on_receipt(tab, 2, ".note").last() == "With no enthusiasms, Otto would have said PANCAKE."
+}
+
+// The lines that a receipt should have for this tally, worded as the player reads them.
+fn expected_lines(tally: Tally, previous: Round?) -> List<Text> {
+  (yours, theirs) = (previous?.yours.shouted() else "", previous?.theirs.shouted() else "")
+  lines = tally.credits.map(credit => {
+    reason: Text = match credit.reason {
+      :strongest_link(:yours) => "best link to {yours}"
+      :strongest_link(:theirs) => "best link to {theirs}"
+      :link(:yours) => "link to {yours}"
+      :link(:theirs) => "link to {theirs}"
+      :enthusiasm => "Pearl loves it"
+      :hunch(count) => "in {count} of your words"
+    }
+
+    "{credit.tag.name} | {reason} | {credit.points}"
+  })
+
+  lines + ["Total | {tally.score}"]
+}
+
+// What `explain` works out is proved, so this checks that all of it reaches the page.
+test "every receipt of a long evening has all of its explanation, for both players" {
+  set_time_limit(2m)
+  saved = Saved { ..long_evening, is_over: true }
+  evening = saved.replay() else panic("those words can be said")
+  tab = resume(saved)
+  expect tab.count(css(".receipt")) == 7 and tab.count(css(".stamp")) == 0
+  for at, round in evening.rounds {
+    (number, explanation) = (at + 1, explain(evening, at))
+    (previous, yours) = (explanation.previous, explanation.yours)
+    occasion = previous.map(last => "{last.yours.shouted()} + {last.theirs.shouted()}")
+    expect on_receipt(tab, number, ".occasion")
+      == ["Round {number} · {occasion else "breaking the ice"}"]
+    expect on_receipt(tab, number, "h3") == ["{round.theirs.picture} {round.theirs.shouted()}"]
+    expect items(tab, number) == expected_lines(explanation.theirs, previous).join(" | ")
+
+    notes = on_receipt(tab, number, ".note")
+    second = explanation.runner_up else panic("there are words left")
+    expect notes[0]
+      == if second.score == explanation.theirs.score {
+        "{second.word.shouted()} also scored {second.score}, but comes later in the alphabet."
+      } else {
+        "Runner-up: {second.word.shouted()}, with {second.score}."
+      }
+
+    expect notes.get(1) == explanation.untilted.map(
+      word => "With no enthusiasms, Pearl would have said {word.shouted()}."
+    )
+
+    tab.click("Your {round.yours.shouted()}: {yours.score}, ranked #{explanation.your_place}")
+    expect on_receipt(tab, number, "details li > *").join(" | ")
+      == expected_lines(yours, previous).join(" | ")
+  }
 }

@@ -1,5 +1,7 @@
 import test_tabs { BrowserTab, css }
-import ./visits { meet_dot, say }
+import ./choosing { choose }
+import ./saved { Saved }
+import ./visits { long_evening, meet_dot, resume, say }
 
 with test_tabs
 
@@ -8,6 +10,10 @@ const their_line = css(`.pen-line[stroke="#b0234a"]`)
 
 fn pen_of(tab: BrowserTab, text: Str) -> Text? {
   tab.attribute(css("#napkin g[aria-label='{text}']"), "stroke")
+}
+
+fn is_written(tab: BrowserTab, text: Str, x: Int, y: Int) -> Bool {
+  tab.count(css("#napkin [aria-label='{text}'][transform^='translate({x} {y})']")) == 1
 }
 
 // The rounds were 0%, 28% and 100% alike, so the trails are 248, 192 and 0 apart.
@@ -48,4 +54,37 @@ test "each word and its picture are beside the trail of whoever said it" {
   expect tab.texts(css("#napkin [transform='translate(392 402)'] text")) == ["☕"]
   expect tab.count(css("#napkin [aria-label=beach][transform^='translate(118 402)']")) == 1
   expect tab.count(css("#napkin [aria-label=coffee][transform^='translate(420 402)']")) == 1
+}
+
+test "a long evening's napkin has every round in its place, and a heart where the trails meet" {
+  var evening = long_evening.replay() else panic("those words can be said")
+  last = choose(evening.menu, evening.outlook_before(7)) else panic("there are words left")
+  evening.say(last)
+  tab = resume(Saved.of(:pearl, evening))
+  expect pen_of(tab, "Pearl") == red_pen and pen_of(tab, "Said it in 8 rounds!") == pencil
+
+  for at, round in evening.rounds[..7] {
+    stop = stop_for(evening.rounds, at)
+    for (word, x, name_x, line) in [
+      (round.yours, stop.yours, stop.yours - 26, your_line),
+      (round.theirs, stop.theirs, stop.theirs + 28, their_line),
+    ] {
+      expect tab.attribute(line, "d")?.contains(" {x} {stop.y}C") == true
+      expect tab.texts(css("#napkin [transform='translate({x} {stop.y})'] text")) == [word.picture]
+      expect is_written(tab, word.name, name_x, stop.y)
+    }
+
+    expect is_written(tab, "{closeness(round)}%", stop.middle(), stop.y - 11)
+  }
+
+  meeting = stop_for(evening.rounds, 7)
+  expect tab.texts(css("#napkin [transform='translate({meeting.yours} {meeting.y + 14})'] text"))
+    == [last.picture]
+  expect is_written(tab, last.name, meeting.yours, meeting.y + 76)
+  for line in [your_line, their_line] {
+    expect tab.attribute(line, "d")?.ends_with(" {meeting.yours} {meeting.y}") == true
+  }
+
+  pairs = evening.rounds.map(round => "{round.yours.name} and {round.theirs.name}")
+  expect tab.name_of(css("#napkin")) == "A napkin sketch of both trails: {pairs.join(", then ")}"
 }

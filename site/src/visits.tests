@@ -20,3 +20,11 @@ pub fn say(tab: BrowserTab, text: Str) {
   tab.press_in("Your word", "enter")
   wait(1500ms)
 }
+
+// Pearl's player ties with her in the first round, and then keeps to spooky words, so that she has
+// a lot to learn. It's long enough to show up a view that's only right for the first few rounds.
+pub const long_evening = Saved {
+  partner: :pearl,
+  enthusiasms: [:cafe, :waking, :black, :busy],
+  said: ["newspaper", "ghost", "bat", "spider", "shark", "cave", "clown"],
+}
