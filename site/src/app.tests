@@ -106,6 +106,10 @@ test "the help gives the scoring, and closes again" {
   tab = open_tab("/")
   tab.click("How to play")
   expect tab.has_text(css("dialog"), "4 for a place, 4 for a use, 3 for a mood and 2 for a color")
+  for phrase in ["counts 3 times.", "which earn 3 each.", "after that, up to 4."] {
+    expect tab.has_text(css("dialog"), phrase)
+  }
+
   tab.click("Back to the table")
   expect tab.count(css("dialog")) == 0
 }
@@ -166,6 +170,17 @@ test "another date doesn't have the enthusiasms that an earlier bill gave away" 
     shown.push(tags)
     tab.click("Another date")
   }
+}
+
+test "another date starts with an empty field, and is still there after a reload" {
+  tab = meet_dot(said: ["beach"])
+  tab.click("coconut")
+  tab.click("Call it a night")
+  tab.click("Get the bill")
+  tab.click("Another date")
+  expect tab.value("Your word") == ""
+  tab.reload()
+  expect tab.has_text(css(".remark"), "I'm Chip.")
 }
 
 test "a new date is saved before the first word, so a reload can't get another out of it" {

@@ -1,4 +1,5 @@
 import test_tabs { BrowserTab, css, wait }
+import ./helpers { word }
 import ./visits { meet_dot, say }
 
 with test_tabs
@@ -60,4 +61,17 @@ test "the whole menu has every unsaid word, and hands the chosen one to the fiel
   tab.click("See the whole menu")
   tab.press("escape")
   expect tab.count(css("dialog")) == 0 and tab.value("Your word") == "alien"
+}
+
+test "in a later round, the card and the whole menu go by the latest two words" {
+  tab = meet_dot(said: ["beach", "ghost"])
+  expect tab.texts(css(".menu-card .eyebrow")) == ["Round 3"]
+  for name in ["ghost", "pancake"] {
+    expect tab.texts(css("[aria-label='Tags of {name}'] button"))
+      == word(name).tags.map(tag => copy tag.name)
+  }
+
+  // COCONUT is white like GHOST, and for eating and lazy like PANCAKE.
+  tab.click("See the whole menu")
+  expect tab.texts(css("dialog [aria-label=coconut] .dots")) == ["●◆◆"]
 }

@@ -32,3 +32,8 @@ test "a date has one enthusiasm of each kind, and they vary from one evening to 
 
   expect evenings.any(tags => tags != evenings[0])
 }
+
+test "any tag can be an enthusiasm" {
+  drawn = List.filled_by(1000, _ => random_enthusiasms())
+  expect Tag.all.filter(tag => not drawn.any(tags => tags.has(tag))) == []
+}

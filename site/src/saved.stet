@@ -24,6 +24,7 @@ spec fn is_record_of(saved: Saved, evening: Evening) -> Bool {
 
 pub fn Saved.of(partner: Partner, evening: Evening) -> Saved {
   claim is_record_of(result, evening) and result.is_over == evening.is_over()
+  claim result.partner == partner
 
   Saved {
     partner,

@@ -32,3 +32,17 @@ test "a near miss gets part of a smile" {
   expect tab.attribute(css(".mouth"), "d") == "M-28.7 20.4Q0 46.7 28.7 20.4Q0 32.6 -28.7 20.4Z"
   expect tab.name_of(css(".scene > svg")) == "Dot across the table, with a smile of 28%"
 }
+
+test "the smile fades again after a worse round, and the bubbles have that round's words" {
+  tab = meet_dot(said: ["beach", "coconut"])
+  say(tab, "ghost")
+  expect tab.texts(css(".bubble b")) == ["GHOST", "CROISSANT"]
+  expect tab.texts(css(".reaction .sr-only")) == ["You said ghost, and Dot said croissant."]
+  expect tab.attribute(css(".mouth"), "d") == "M-18.0 28.0Q0 20.0 18.0 28.0Q0 20.0 -18.0 28.0Z"
+  expect tab.name_of(css(".scene > svg")) == "Dot across the table, with a smile of 0%"
+}
+
+test "hearts rise for a match, and not for a player who leaves" {
+  expect meet_dot(said: ["coffee"]).count(css(".rising")) == 12
+  expect meet_dot(said: ["beach"], is_over: true).count(css(".rising")) == 0
+}
