@@ -145,6 +145,6 @@ pub proof fn follows_from_your_words(one: Evening, other: Evening, count: Int) {
 
   if count > 0 {
     follows_from_your_words(one, other, count - 1)
-    cannot_peek(one, other, count - 1)
+    cannot_peek(one, other, count - 1)  // The rounds before agree, so the date's next word does.
   }
 }

@@ -47,7 +47,6 @@ pub fn Saved.replay(self) -> Evening? {
 
   var evening = Evening(collection.all_words, @enthusiasms)
   for at, name in @said {
-    invariant evening.menu == collection.all_words and evening.enthusiasms == @enthusiasms
     invariant evening.rounds.size == at and evening.is_over() == evening.has_run_its_course()
     invariant every earlier in 0..at { evening.rounds[earlier].yours.name == @said[earlier] }
 

@@ -93,6 +93,17 @@ fn Outlook.links(self, word: Word) -> List<Credit> {
       == (is_bridge and every other in theirs { is_as_good(tag, other) })
   }
 
+  spec to_yours = links(yours, :yours, is_bridge)
+  spec to_theirs = links(theirs, :theirs, is_bridge)
+
+  // Taking one side at a time keeps this proof quick.
+  prove itemizes(to_yours, word, self, reason => reason is :strongest_link(:yours) | :link(:yours))
+  prove itemizes(
+    to_theirs,
+    word,
+    self,
+    reason => reason is :strongest_link(:theirs) | :link(:theirs),
+  )
   links(yours, :yours, is_bridge) + links(theirs, :theirs, is_bridge)
 }
 
