@@ -247,7 +247,16 @@ fn longest_evening() -> Evening {
 
 test "an evening that uses up the whole menu still gets its napkin and its bill" {
   set_time_limit(2m)
-  tab = resume(Saved.of(:dot, longest_evening()))
+  evening = longest_evening()
+  tab = resume(Saved.of(:dot, evening))
   expect tab.count(css(".receipt")) == all_words.size.ceil_div(2)
   expect tab.count(css("#napkin .stop")) == all_words.size.ceil_div(2)
+
+  // These are the longest receipts that any test sees, and none may be cut short.
+  var line_count = 0
+  for at, round in evening.rounds {
+    line_count += evening.outlook_before(at).credits(round.theirs).size
+  }
+
+  expect tab.count(css(".receipt > .items > li:not(.total)")) == line_count
 }
