@@ -35,41 +35,73 @@ in the alphabet.
 | 3 | one of your date's enthusiasms. Those are a place, a use, a color and a mood, drawn at random for each evening. |
 | 1 to 4 | been in at least two of your earlier words. It's 1 for two words, and 1 more for each after that. |
 
+Of two links that earn the same, the best is the one that's first in tags.stet.
+
 The closeness of a round is the share of the two words' tags that both of them have.
 
 ## The rules, and how they're kept
 
-These are proved, for any collection of words and any way of playing:
+These are proved, for any way of playing:
 
 - **The date commits first.** The word that the date says in a round is the one that it had sealed
   before yours was given. Going only by the earlier rounds and its enthusiasms, no unsaid word
-  scored more.
+  scored more, and none that's earlier on the menu scored as much. So whatever you had said in that
+  round, the date would have said the same.
+- **The page keeps the date to its word.** While an evening lasts, no handler, action or task can
+  begin another. It can only play a round, with the word that was in the field, or end the evening
+  once you've agreed to leave. If an evening comes back after a reload, it's the one that was saved,
+  sealed word and all.
+- **The views are told no secret.** They get the partner, the rounds so far and whether a word would
+  be refused. Until the evening is over, those are the same for any two dates who have said the same
+  words, whatever their enthusiasms and sealed words. The compiler lets no file but `referee.stet`
+  reach the evening that's being played, or the tab's storage.
+- **Another date has its own enthusiasms.** They come from a new draw of one place, one use, one
+  color and one mood, which may repeat some of the last date's by chance.
 - **No word from an earlier round is said again,** by either of you. Any other word from the
-  collection is accepted while the evening lasts, and a refused word changes nothing.
+  collection is accepted while the evening lasts. A refused word changes nothing, and the reason for
+  refusing it is true. The ideas and the words listed by tag leave out those that have been said.
 - **A match ends the evening.** Saying a word ends it in no other case, unless the words run out.
-- **The explanations are true.** The explanation of a round is for the word that the date said, and
-  has the points that it was chosen by. They add up to its score, which no unsaid word beats. Each
-  line names a tag that the word has, and that tag really is shared with that last word, or an
-  enthusiasm, or in that many of your earlier words.
-- **Closeness is 100% only for a match,** and otherwise 0% just when no tag is shared. The points
-  that the napkin's trails pass through coincide at a match and in no other round.
+- **The explanations are true and complete.** A round's explanation is about the word that the date
+  said and the one that you said. Each has every line that the table above gives it, once, and no
+  other, with the table's points and "best link" on the best link. The lines add up to the score,
+  and no unsaid word beats the date's. Your rank, the runner-up, and what the date would have said
+  with no enthusiasms are right too.
+- **Closeness is 100% only for a match,** and otherwise 0% just when no tag is shared. In between
+  it's the share of tags in common, rounded down and kept from 1% to 99%. The points that the
+  napkin's trails pass through are on the napkin and in order, are nearer in a closer round, and
+  coincide at a match and in no other round.
+
+This is where the proofs stop:
+
+- No claim can say what a view draws, so they end at the values that the views are given.
+- `referee.stet` can see the secrets, and is trusted not to pass them on in another way. Its `seen`
+  line, its `save` task and `first_evening` have no claims, and a task that was added there could
+  put back an earlier copy of the evening. Read any change to that short file with care.
+- The enthusiasms are in the tab's storage, so a determined cheat could read or change them there.
+- They're about calls that return, and take it that Stet runs a page as its experimental model says.
+- The proof about reloading takes it that no name is in the collection twice, which is tested.
+
+A word's type says that it has no tag twice. That's checked as the collection is read, when the page
+is built.
 
 These are only tested:
 
-- How many points each tag earns, that none is left out, which link is the best, and how ties are
-  broken. The date's play is compared with a plain model of the table above.
+- All that the page draws. The bill and the napkin are read back for each round of a long
+  evening. For each of the first four rounds, two dates with different secrets are taken through
+  every screen, and have to show the same words in the same order.
+- That the evening is saved after each change, survives being written as JSON, and does come back.
 - That the date's answer links to both words. That's what the scoring favors, and not a rule.
-- The percentages between 0 and 100, and that a closer round gets a bigger smile.
-- The bill's runners-up and ranks, and what it says the date would have chosen with no enthusiasms.
-- All that the page draws, including that it shows nothing of the sealed word or the enthusiasms
-  too soon. The enthusiasms are in the tab's storage, so a determined cheat could read them there.
-- Finding a word from what's typed, the ideas, reloading, and the collection itself.
+- That a closer round gets a bigger smile, and that any tag can be drawn as an enthusiasm.
+- Finding a word from what's typed, and that the field passes on each word that may be said.
+- Which twelve words are the ideas, and the collection itself, including its alphabetical order.
 
 ## The code
 
 It's all in site/src. The rules have no vars or views: `scoring`, `choosing`, `evening`,
-`explaining`, `closeness` and `sketch`. `tonight` has the page's state, and `app` puts the views
-together. To add a word, add a line to words.txt.
+`explaining`, `seen`, `saved`, `closeness` and `sketch`. `price_list` states the table above a
+second time, for the claims, so a change to the points goes in both. `referee` holds the evening,
+`tonight` has the state of your turn, and `app` puts the views together and has the claims about the
+whole page. To add a word, add a line to words.txt.
 
 The word field is Stet's combobox, and the dialogs are Stet's too. Two parts that might have fitted
 were left. extra/data_table isn't used for the bill, since a receipt is a short list in a fixed
