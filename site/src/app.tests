@@ -51,6 +51,14 @@ test "Enter completes half a word, and then says it" {
   expect trail(tab) == "BEACH 0% COFFEE"
 }
 
+test "Enter doesn't spend a round on a word that the player wasn't typing" {
+  (text, completed) =
+    each(("bu", "burger"), ("ice s", "ice skates"), ("milks", "milkshake"), ("stares", "stares"))
+  tab = meet_dot()
+  say(tab, text)
+  expect trail(tab) == "" and tab.value("Your word") == completed
+}
+
 test "a suggestion that has been said is shown, but Enter passes over it" {
   tab = meet_dot(said: ["beach"])
   tab.type("Your word", "bea")
