@@ -20,6 +20,30 @@ test "nothing else is taken for a word" {
   expect found(each("", " ", "s", "bea", "tiramisu", "☕")) is none
 }
 
+test "the beginning of a word is never taken for another, unless it's that word's whole name" {
+  var mistaken = List<Text>()
+  for word in all_words {
+    for size in 1..word.name.size {
+      typed = word.name[..size].trim()
+      if found(typed) is some(name) and name != word.name and name != typed {
+        mistaken.push("{typed}: {name}")
+      }
+    }
+  }
+
+  expect mistaken == []
+}
+
+// A word that ends in o may take -s or -es, as pianos and tomatoes do.
+test "no other word is found by two plurals" {
+  doubled = all_words.filter(word => {
+    plurals = ["{word.name}s", "{word.name}es", "{word.name[..word.name.size - 1]}ies"]
+    not word.name.ends_with("o") and plurals.count(text => found(text) == word.name) > 1
+  })
+
+  expect doubled.size == 0
+}
+
 test "suggestions put names before tags, and beginnings before middles" {
   expect suggested("bear") == ["bear", "polar bear", "teddy bear"]
   expect suggested("spa")[..3] == ["spaghetti", "newspaper", "alien"]
