@@ -9,26 +9,38 @@ fn letters(text: Str) -> Text {
   unicode.lower(unicode.trim(text)).replace(" ", "").replace("-", "")
 }
 
+// Only regular plurals are known. A word that ends in i or o may take either ending.
 fn is_plural_of(plural: Str, singular: Str) -> Bool {
-  plural == "{singular}s"
-    or plural == "{singular}es"
-    or (singular.strip_suffix("y") is some(stem) and plural == "{stem}ies")
+  if ["s", "x", "z", "ch", "sh"].any(ending => singular.ends_with(ending)) {
+    return plural == "{singular}es"
+  }
+
+  if singular.strip_suffix("y") is some(stem)
+      and stem.bytes.last() is not some('a' | 'e' | 'i' | 'o' | 'u') {
+    return plural == "{stem}ies"
+  }
+
+  plural == "{singular}s" or (singular.bytes.last() is some('i' | 'o') and plural == "{singular}es")
 }
 
 // The word that the text names, in the singular or the plural.
 pub fn find_word(menu: [Word], text: Str) -> Word? {
   typed = letters(text)
   if menu.first_where(word => letters(word.name) == typed) is some(word) { return word }
-  menu.first_where(word => {
+  word = try menu.first_where(word => {
     name = letters(word.name)
     is_plural_of(typed, name) or is_plural_of(name, typed)
   })
+
+  // "Suns" is more likely to be half of "sunset" than the plural of "sun".
+  is_unfinished = menu.any(other => other != word and letters(other.name).starts_with(typed))
+  if is_unfinished { none } else { word }
 }
 
-// Lower is a better fit, and none is no fit at all.
-fn fit(word: Word, typed: Str) -> Int? {
+// Lower is a better fit, and none is no fit at all. `named` is the word that the text names.
+fn fit(word: Word, typed: Str, named: Word?) -> Int? {
   name = letters(word.name)
-  if name == typed or is_plural_of(typed, name) { return 0 }
+  if word == named { return 0 }
   if name.starts_with(typed) { return 1 }
   if name.contains(typed) { return 2 }
   if word.tags.any(tag => tag.name.starts_with(typed)) { return 3 }
@@ -39,8 +51,9 @@ fn fit(word: Word, typed: Str) -> Int? {
 pub fn suggestions(menu: [Word], text: Str) -> List<Word> {
   typed = letters(text)
   if typed.is_empty() { return [] }
-  var fitting = menu.filter(word => fit(word, typed) is not none)
-  fitting.sort_by(word => fit(word, typed) else 0)
+  named = find_word(menu, text)
+  var fitting = menu.filter(word => fit(word, typed, named) is not none)
+  fitting.sort_by(word => fit(word, typed, named) else 0)
   fitting.truncate(most_suggestions)
   fitting
 }

@@ -13,7 +13,10 @@ test "spacing and plurals are forgiven" {
   expect found("icecream") == "ice cream"
   expect found("peaches") == "peach"
   expect found("cherries") == "cherry"
-  expect found("boot") == "boots"
+  expect found("boot") == "boots" and found("fry") == "fries"
+  expect found("monkeys") == "monkey" and found("dresses") == "dress"
+  expect found("tomatoes") == "tomato" and found("pianos") == "piano"
+  expect found("chilies") == "chili" and found("taxis") == "taxi"
 }
 
 test "nothing else is taken for a word" {
@@ -34,11 +37,12 @@ test "the beginning of a word is never taken for another, unless it's that word'
   expect mistaken == []
 }
 
-// A word that ends in o may take -s or -es, as pianos and tomatoes do.
+// A word that ends in i or o may take -s or -es, as in taxis and chilies, or pianos and tomatoes.
 test "no other word is found by two plurals" {
   doubled = all_words.filter(word => {
     plurals = ["{word.name}s", "{word.name}es", "{word.name[..word.name.size - 1]}ies"]
-    not word.name.ends_with("o") and plurals.count(text => found(text) == word.name) > 1
+    word.name.bytes.last() is not some('i' | 'o')
+      and plurals.count(text => found(text) == word.name) > 1
   })
 
   expect doubled.size == 0
