@@ -2,6 +2,7 @@ import json
 import test_tabs { BrowserTab, css, open_tab, wait }
 import ./collection { all_words }
 import ./evening { Evening }
+import ./helpers
 import ./saved { Saved }
 import ./visits { meet_dot, resume, say }
 
@@ -100,6 +101,17 @@ test "a damaged save starts a new evening" {
     tab.reload()
     expect trail(tab) == "" and tab.is_visible("Say it")
   }
+}
+
+test "adding a word to the collection doesn't turn a saved match into a miss" {
+  var evening =
+    Evening(all_words.filter(word => word.name != "pancake"), [:cafe, :waking, :black, :busy])
+  for name in ["beach", "coconut"] { evening.say(helpers.word(name)) }
+  expect evening.is_matched()
+
+  // With PANCAKE on the menu, Dot wouldn't have said COCONUT, so that evening can't be resumed.
+  tab = resume(Saved.of(:dot, evening))
+  expect trail(tab) == "" and tab.is_visible("Say it")
 }
 
 test "a player who thinks better of leaving carries on" {
