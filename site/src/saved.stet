@@ -71,3 +71,15 @@ pub proof fn comes_back_the_same(partner: Partner, was: Evening, now: Evening) {
 
   follows_from_your_words(was, now, was.rounds.size)
 }
+
+// The collection may have changed since an evening was saved. Whatever menu it was played from,
+// the rounds that come back are the ones that the player saw.
+pub proof fn never_rewrites_the_past(partner: Partner, was: Evening, now: Evening) {
+  require Saved.of(partner, was).replay() == now
+
+  claim now.rounds.size == was.rounds.size
+  claim every at, round in was.rounds {
+    now.rounds[at].yours.name == round.yours.name
+      and now.rounds[at].theirs.name == round.theirs.name
+  }
+}
