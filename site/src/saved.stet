@@ -1,5 +1,5 @@
-// What's kept of an evening across a reload. The date's words aren't stored. They come out the
-// same when the player's are said again, so nothing in storage can get around the rules.
+// What's kept of an evening across a reload. It's brought back by saying the player's words again,
+// so nothing in storage can get around the rules.
 import json { Json }
 import ./collection
 import ./evening { Evening, follows_from_your_words }
@@ -10,6 +10,8 @@ pub data Saved {
   partner: Partner,
   enthusiasms: List<Tag>,
   said: List<Text> = [],
+  // The date's words, which have to come out the same again. Older saves don't have them.
+  heard: List<Text>? = none,
   is_over: Bool = false,
 }
 
@@ -19,22 +21,25 @@ spec fn is_record_of(saved: Saved, evening: Evening) -> Bool {
   saved.enthusiasms == evening.enthusiasms
     and saved.said.size == evening.rounds.size
     and (every at, round in evening.rounds { round.yours.name == saved.said[at] })
+    and (if saved.heard is some(heard) { heard == evening.rounds.map(round => round.theirs.name) })
     and (not saved.is_over or evening.is_over())
 }
 
 pub fn Saved.of(partner: Partner, evening: Evening) -> Saved {
   claim is_record_of(result, evening) and result.is_over == evening.is_over()
-  claim result.partner == partner
+  claim result.partner == partner and result.heard is not none
 
   Saved {
     partner,
     enthusiasms: evening.enthusiasms,
     said: evening.rounds.map(round => round.yours.name),
+    heard: evening.rounds.map(round => round.theirs.name),
     is_over: evening.is_over(),
   }
 }
 
-// This is none if the words can't have been said in that order.
+// This is none if the words can't have been said in that order, or the date would now answer
+// otherwise.
 pub fn Saved.replay(self) -> Evening? {
   claim if result is some(evening) {
     evening.menu == collection.all_words and is_record_of(self, evening)
@@ -53,6 +58,8 @@ pub fn Saved.replay(self) -> Evening? {
     evening.say(try collection.named(name)) catch _ { return none }
   }
 
+  answers = evening.rounds.map(round => round.theirs.name)
+  if @heard is some(heard) and heard != answers { return none }
   if @is_over { evening.leave() }
   evening
 }

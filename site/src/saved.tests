@@ -1,3 +1,5 @@
+import ./helpers
+
 test "an evening comes back as it was, sealed word and all" (
   enthusiasms: [Tag; 4],
   picks: [u16; 4],
@@ -16,4 +18,16 @@ test "an evening comes back as it was, sealed word and all" (
 test "an evening that breaks the rules doesn't come back" {
   expect Saved { partner: :dot, enthusiasms: [], said: ["beach", "beach"] }.replay() is none
   expect Saved { partner: :dot, enthusiasms: [], said: ["tiramisu"] }.replay() is none
+}
+
+test "an evening outlasts a change to the collection that leaves its rounds as they were" {
+  menu = collection.all_words.filter(word => word.name != "yoga")
+  var evening = Evening(menu, [:cafe, :waking, :black, :busy])
+  for name in ["beach", "ghost"] { evening.say(helpers.word(name)) }
+  expect Saved.of(:dot, evening).replay()?.rounds == evening.rounds
+}
+
+test "a save from before the date's words were kept still comes back" {
+  text = `{"partner":"dot","enthusiasms":["cafe","waking","black","busy"],"said":["beach"]}`
+  expect json.decode<Saved>(text).replay()?.rounds == [helpers.round("beach", "coffee")].list()
 }
