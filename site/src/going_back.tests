@@ -3,7 +3,7 @@
 import json
 import test_tabs { BrowserTab, css, wait }
 import ./saved { Saved }
-import ./visits { meet_dot, say }
+import ./visits { long_evening, meet_dot, resume, say }
 
 with test_tabs
 
@@ -24,4 +24,46 @@ test "going back doesn't give a second try at a word that the date has already s
   say(tab, "pancake")
   expect tab.texts(css(".complaint")) == ["PANCAKE has already been said. Think of something new."]
   expect tab.texts(css(".trail .yours")) == ["BEACH", "GHOST", "BAT"]
+}
+
+// What the page shows, apart from the first round's random ideas.
+fn sight(tab: BrowserTab) -> List<Text> {
+  tab.texts(css(".table-side, .menu-card h2, .trail, #bill"))
+}
+
+test "whatever was saved meanwhile, going back shows what a reload would, and loses none of it" {
+  set_time_limit(2m)
+  earlier = each(dot_after([]), dot_after(["beach"]), dot_after(["beach", "pancake"]))
+  later = each(
+    dot_after(["beach", "ghost", "bat"]),
+    dot_after(["beach", "coconut", "croissant"]),
+    Saved { ..dot_after(["beach"]), is_over: true },
+    Saved { ..long_evening, said: [] },
+    long_evening,
+  )
+  reloaded = resume(later)
+  tab = resume(earlier)
+
+  // The page may have been left in the middle of the count, with a word still to be said.
+  if tab.is_visible("Say it") and each(false, true) {
+    tab.type("Your word", "yoga")
+    tab.press("enter")
+    wait(500ms)
+  }
+
+  come_back_to(tab, later)
+  wait(2s)
+  expect sight(tab) == sight(reloaded)
+  tab.reload()
+  expect sight(tab) == sight(reloaded)
+}
+
+test "a page that couldn't save doesn't go back to an older save when it's shown again" {
+  tab = meet_dot(said: ["beach"])
+  tab.set_storage_full(true)
+  say(tab, "ghost")
+  tab.hide()
+  tab.show()
+  wait(10ms)
+  expect tab.texts(css(".trail .yours")) == ["BEACH", "GHOST"]
 }
