@@ -12,10 +12,13 @@ import ./trail { Trail }
 
 // These hold for every handler, action and task, including any that's added later. An evening is
 // begun and changed only by the referee's functions, whose claims keep the date to its word.
-claim never uses Evening.new except [referee.first_evening, referee.meet_someone_new]
-claim never uses Evening.say except [referee.first_evening, referee.say]
-claim never uses Evening.leave except [referee.first_evening, referee.leave]
-claim never uses referee.first_evening except [referee.evening]
+claim never uses Evening.new except [referee.saved_evening, referee.meet_someone_new]
+claim never uses Evening.say except [referee.saved_evening, referee.say]
+claim never uses Evening.leave except [referee.saved_evening, referee.leave]
+
+// The saved evening is read only as the page starts, or when it's been changed from outside.
+claim never uses referee.saved_evening except [referee.evening, referee.catch_up]
+claim never uses referee.catch_up except [referee.saved]
 
 // A round is played only with the word that was in the field, and nobody leaves without agreeing.
 claim before referee.say(word) { tonight.check_draft returned some(word) }

@@ -67,3 +67,12 @@ test "a page that couldn't save doesn't go back to an older save when it's shown
   wait(10ms)
   expect tab.texts(css(".trail .yours")) == ["BEACH", "GHOST"]
 }
+
+test "the evening on the page isn't lost if the tab's storage is cleared" {
+  tab = meet_dot(said: ["beach"])
+  tab.hide()
+  tab.store(:tab, "evening", none, is_heard: false)
+  tab.show()
+  wait(10ms)
+  expect tab.texts(css(".trail .yours")) == ["BEACH"]
+}

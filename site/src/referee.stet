@@ -9,10 +9,10 @@ import ./seen { Seen }
 import ./words { Word }
 
 // Each tab has a date of its own, so two tabs can't talk over each other.
-live saved = storage.slot<Saved?>("evening", none, area: :tab)
+live saved = storage.slot<Saved?>("evening", none, area: :tab, on.outside_change: catch_up())
 
 var partner = @saved.value?.partner else random_partner()
-var evening = first_evening()
+var evening = saved_evening()
 
 pub live seen = Seen.of(@partner, @evening)
 
@@ -22,7 +22,28 @@ task save {
   @saved.set(Saved.of(@partner, @evening))
 }
 
-fn first_evening() -> Evening { @saved.value?.replay() else new_evening() }
+// A sleeping page isn't always told of the saves that it missed.
+task look_again {
+  loop {
+    await Window.wait_for(["visibilitychange"])
+    @saved.read_again()
+  }
+}
+
+fn saved_evening() -> Evening {
+  claim if @saved.value?.replay() is some(evening) { result == evening }
+
+  @saved.value?.replay() else new_evening()
+}
+
+// The Back button can wake this page after another copy of it has played on in the same tab.
+fn catch_up() {
+  claim identical(@evening, old @evening)
+    or any saved_evening() returned evening { @evening == evening }
+
+  @partner = @saved.value?.partner else return
+  @evening = saved_evening()
+}
 
 fn new_evening() -> Evening { Evening(all_words, random_enthusiasms()) }
 

@@ -52,6 +52,7 @@ pub action speak() {
   skip if running
 
   word = check_draft() else return
+  before = copy referee.seen
 
   // On a phone the table may be off the screen, and the smile would be missed.
   Window.scroll_into_view("scene")
@@ -61,6 +62,9 @@ pub action speak() {
   }
 
   @countdown = none
+
+  // If the page was left during the count, the word may be for a round that's been played since.
+  if referee.seen != before { return }
   @draft = ""
   referee.say(word) catch refusal { @complaint = excuse(refusal, word) }
 }
