@@ -134,6 +134,14 @@ test "the help gives the scoring, and closes again" {
   expect tab.count(css("dialog")) == 0
 }
 
+test "on a phone, the help opens at the rules and not at its end" {
+  tab = meet_dot()
+  tab.resize(360, 640)
+  tab.click("How to play")
+  wait(1s)
+  expect tab.bounding_box(css("dialog ol")).y > 0.0
+}
+
 test "the focus isn't lost when the menu card and the napkin change places" {
   tab = meet_dot(said: ["beach"])
   say(tab, "pancake")
