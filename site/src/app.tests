@@ -142,6 +142,21 @@ test "on a phone, the help opens at the rules and not at its end" {
   expect tab.bounding_box(css("dialog ol")).y > 0.0
 }
 
+test "every dialog opens with its title on the screen, whichever way a phone is held" {
+  set_time_limit(2m)
+  (width, height) = each((320, 568), (740, 340))
+  tab = meet_dot(said: ["beach"])
+  tab.resize(width, height)
+  for opener in ["Call it a night", "See the whole menu", "How to play"] {
+    tab.click(opener)
+    wait(1s)
+    title = tab.bounding_box(css("dialog h2"))
+    expect tab.bounding_box(css("dialog")).y <= title.y and title.y + title.height <= F64(height)
+    tab.press("escape")
+    wait(1s)
+  }
+}
+
 test "the focus isn't lost when the menu card and the napkin change places" {
   tab = meet_dot(said: ["beach"])
   say(tab, "pancake")
