@@ -4,6 +4,7 @@
 }
 
 h2 {
+  outline: none;
   font-size: 1.6rem;
   font-weight: 500;
 }

@@ -4,7 +4,8 @@ import ./tags { Kind }
 
 pub view Help(on.close) {
   <dialog.Dialog class="help light" aria-label="How to play" on.close={on.close()}>
-    <h2>"How to play"</h2>
+    // The focus would otherwise start on the button, and scroll a small screen past the rules.
+    <h2 tabindex="-1" autofocus>"How to play"</h2>
     <ol>
       <li>"You and your date each say a word from the menu, at the same moment."</li>
       <li>"Then you both look for a word between those two. No word may be said again."</li>
