@@ -32,9 +32,15 @@ fn excuse(refusal: Refusal, word: Word) -> Text {
 
 // Returns the word in the field if it may be said, and otherwise tells the player what's wrong.
 fn check_draft() -> Word? {
-  claim if result is some(word) { @drafted_word == word }
+  spec in_field = find_word(all_words, old @draft)
+  claim if result is some(word) { in_field == word }
 
-  word = copy @drafted_word else {
+  // Only the referee can turn down a word from the collection.
+  claim if result is none and in_field is some(word) {
+    referee.refusal_of(word: word) returned some(_)
+  }
+
+  word = find_word(all_words, @draft) else {
     @complaint = if @draft.is_blank() {
       "Pick a word first."
     } else {
