@@ -4,8 +4,13 @@ import ./words { Word, parse_word }
 
 const source: Str = embed "words.txt"
 
-// These are in alphabetical order, which is also how the date breaks a tie.
-pub const all_words: List<Word> = read_words(source)
+// No name is listed twice. They're in alphabetical order, which is also how the date breaks a tie.
+pub type Collection = List<Word>
+  where every later in 0..it.size {
+    every earlier in 0..later { it[earlier].name < it[later].name }
+  }
+
+pub const all_words: Collection = read_words(source)
 
 fn read_words(text: Str) -> List<Word> {
   text.lines()

@@ -65,13 +65,8 @@ pub fn Saved.replay(self) -> Evening? {
 }
 
 // A reload can't get a different word out of the date, for a past round or for the coming one.
-// It relies on no name being listed twice, which collection.tests checks.
 pub proof fn comes_back_the_same(partner: Partner, was: Evening, now: Evening) {
   require was.menu == collection.all_words
-  require every one in was.menu {
-    every other in was.menu { one.name != other.name or one == other }
-  }
-
   require Saved.of(partner, was).replay() == now
 
   claim now == was
