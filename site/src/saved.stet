@@ -38,11 +38,36 @@ pub fn Saved.of(partner: Partner, evening: Evening) -> Saved {
   }
 }
 
+spec fn could_resume(saved: Saved, evening: Evening) -> Bool {
+  evening.menu == collection.all_words and is_record_of(saved, evening)
+}
+
+// A replay that's under way has the rounds that the evening had, and can take its next word.
+proof fn keeps_step(now: Evening, was: Evening) {
+  require now.menu == collection.all_words and was.menu == collection.all_words
+  require now.enthusiasms == was.enthusiasms
+  require now.rounds.size <= was.rounds.size
+  require every at, round in now.rounds { round.yours.name == was.rounds[at].yours.name }
+
+  claim now.rounds == was.rounds[..now.rounds.size]
+  claim if was.rounds.get(now.rounds.size) is some(next)
+      and now.is_over() == now.has_run_its_course() {
+    collection.named(next.yours.name) == next.yours and now.refusal_of(next.yours) is none
+  }
+
+  prove every at, round in now.rounds { round.yours == was.rounds[at].yours }
+
+  follows_from_your_words(now, was, now.rounds.size)
+}
+
 // This is none if the words can't have been said in that order, or the date would now answer
 // otherwise.
 pub fn Saved.replay(self) -> Evening? {
-  claim if result is some(evening) {
-    evening.menu == collection.all_words and is_record_of(self, evening)
+  claim if result is some(evening) { could_resume(self, evening) }
+
+  // It's never none for a save that was made from today's collection.
+  claim every was: Evening {
+    if could_resume(self, was) { result is not none }
   }
 
   // Unless the player had left, it's over only if the rules ended it.
@@ -55,7 +80,22 @@ pub fn Saved.replay(self) -> Evening? {
     invariant evening.rounds.size == at and evening.is_over() == evening.has_run_its_course()
     invariant every earlier in 0..at { evening.rounds[earlier].yours.name == @said[earlier] }
 
+    prove every was: Evening {
+      if could_resume(self, was) {
+        collection.named(name) == was.rounds[at].yours
+          and evening.refusal_of(was.rounds[at].yours) is none
+      }
+    } by {
+      if could_resume(self, was) { keeps_step(evening, was) }
+    }
+
     evening.say(try collection.named(name)) catch _ { return none }
+  }
+
+  prove every was: Evening {
+    if could_resume(self, was) { evening.rounds == was.rounds }
+  } by {
+    if could_resume(self, was) { keeps_step(evening, was) }
   }
 
   answers = evening.rounds.map(round => round.theirs.name)
@@ -64,14 +104,16 @@ pub fn Saved.replay(self) -> Evening? {
   evening
 }
 
-// A reload can't get a different word out of the date, for a past round or for the coming one.
-pub proof fn comes_back_the_same(partner: Partner, was: Evening, now: Evening) {
+// A reload can't lose the evening, or get a different word out of the date, for a past round or
+// for the coming one.
+pub proof fn comes_back_the_same(partner: Partner, was: Evening) {
   require was.menu == collection.all_words
-  require Saved.of(partner, was).replay() == now
 
-  claim now == was
+  claim Saved.of(partner, was).replay() == was
 
-  follows_from_your_words(was, now, was.rounds.size)
+  prove could_resume(Saved.of(partner, was), was)
+
+  if Saved.of(partner, was).replay() is some(now) { keeps_step(now, was) }
 }
 
 // The collection may have changed since an evening was saved. Whatever menu it was played from,
