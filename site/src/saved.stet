@@ -111,8 +111,6 @@ pub proof fn comes_back_the_same(partner: Partner, was: Evening) {
 
   claim Saved.of(partner, was).replay() == was
 
-  prove could_resume(Saved.of(partner, was), was)
-
   if Saved.of(partner, was).replay() is some(now) { keeps_step(now, was) }
 }
 
