@@ -13,16 +13,36 @@ been tried only in Chromium.
     stet prove          # proves the claims
     stet release        # writes the site to site/dist
 
+## Open questions for the owner
+
+The spec doesn't settle these.
+
+- **Must the date's secrets hold against a cheat?** The enthusiasms are in the tab's storage, where
+  they can be read or changed. A copy of the tab has the same date, so a player can hear the sealed
+  word there first. If a save fails, the page says so, and a reload then goes back to an earlier
+  round. Stopping all that would take a server.
+- **Should the ideas give so much away?** After the first round, the date's word is among the twelve
+  in over 99% of simulated rounds. Mixing in weaker words would make the game harder.
+- **Must the date's word always link to both of the last two?** The scoring favors that, and doesn't
+  require it. In simulated evenings the date passed over such a word twice, and never before
+  round 133. To require it would mean that the highest score doesn't always win.
+- **Should an evening outlast any update to the game?** If a change to the words or the points would
+  have altered a round that's been played, a reload begins a new evening, and doesn't say why. The
+  alternative is to save the whole collection and the points with each evening.
+- **Should Another date ask first?** One press discards the napkin and the bill.
+
 ## How to play
 
-Type a word or pick one, and press **Say it**. There are 321 words, each tagged with places, uses,
-colors and moods. Press a tag to see the words that have it, or open the whole menu. The twelve
-ideas on the card are the words that a date with no enthusiasms would like best, in alphabetical
-order. In the first round they're random.
+Type a word or pick one, and press **Say it**. Enter completes half a word, and says a whole one. A
+regular plural or singular will do, unless it's also the beginning of another word.
+
+There are 321 words, each tagged with places, uses, colors and moods. Press a tag to see the words
+that have it, or open the whole menu. The twelve ideas on the card are the words that a date with no
+enthusiasms would like best, in alphabetical order. In the first round they're random.
 
 There's no limit on rounds. **Call it a night** ends the evening without a match, and you still get
 the napkin and the bill. **Keep the napkin** saves it as an SVG file. Each tab has its own evening,
-which outlasts a reload and goes when the tab is closed.
+which outlasts a reload and goes when the tab is closed. The Back button never undoes a round.
 
 ## How your date thinks
 
@@ -47,10 +67,11 @@ These are proved, for any way of playing:
   before yours was given. Going only by the earlier rounds and its enthusiasms, no unsaid word
   scored more, and none that's earlier on the menu scored as much. So whatever you had said in that
   round, the date would have said the same.
-- **The page keeps the date to its word.** While an evening lasts, no handler, action or task can
-  begin another. It can only play a round, with the word that was in the field, or end the evening
-  once you've agreed to leave. If an evening comes back after a reload, it's the one that was saved,
-  sealed word and all.
+- **The page keeps the date to its word.** While an evening lasts, no handler, action or task
+  outside `referee.stet` can begin another. It can only play a round, with the word that was in the
+  field, or end the evening once you've agreed to leave.
+- **A saved evening comes back as it was,** sealed word and all, if the collection is the same. If
+  that has changed, the evening comes back with the words that you both said, or not at all.
 - **The views are told no secret.** They get the partner, the rounds so far and whether a word would
   be refused. Until the evening is over, those are the same for any two dates who have said the same
   words, whatever their enthusiasms and sealed words. The compiler lets no file but `referee.stet`
@@ -58,8 +79,9 @@ These are proved, for any way of playing:
 - **Another date has its own enthusiasms.** They come from a new draw of one place, one use, one
   color and one mood, which may repeat some of the last date's by chance.
 - **No word from an earlier round is said again,** by either of you. Any other word from the
-  collection is accepted while the evening lasts. A refused word changes nothing, and the reason for
-  refusing it is true. The ideas and the words listed by tag leave out those that have been said.
+  collection is accepted while the evening lasts, by the word field too. A refused word changes
+  nothing, and the reason for refusing it is true. The ideas and the words listed by tag leave out
+  those that have been said.
 - **A match ends the evening.** Saying a word ends it in no other case, unless the words run out.
 - **The explanations are true and complete.** A round's explanation is about the word that the date
   said and the one that you said. Each has every line that the table above gives it, once, and no
@@ -75,25 +97,26 @@ This is where the proofs stop:
 
 - No claim can say what a view draws, so they end at the values that the views are given.
 - `referee.stet` can see the secrets, and is trusted not to pass them on in another way. Its `seen`
-  line, its `save` task and `first_evening` have no claims, and a task that was added there could
-  put back an earlier copy of the evening. Read any change to that short file with care.
-- The enthusiasms are in the tab's storage, so a determined cheat could read or change them there.
+  line and its two tasks have no claims, and a task that was added there could put back an earlier
+  copy of the evening. Read any change to that short file with care.
+- The page takes up whatever evening is in the tab's storage, as it starts and when it's woken.
 - They're about calls that return, and take it that Stet runs a page as its experimental model says.
-- The proof about reloading takes it that no name is in the collection twice, which is tested.
+- A save from before the date's words were kept can't be checked against a changed collection.
 
-A word's type says that it has no tag twice. That's checked as the collection is read, when the page
-is built.
+The types say that no word has a tag twice, and that the collection is in alphabetical order with no
+name twice. That's checked as the collection is read, when the page is built.
 
 These are only tested:
 
 - All that the page draws. The bill and the napkin are read back for each round of a long
   evening. For each of the first four rounds, two dates with different secrets are taken through
   every screen, and have to show the same words in the same order.
-- That the evening is saved after each change, survives being written as JSON, and does come back.
-- That the date's answer links to both words. That's what the scoring favors, and not a rule.
+- That the evening is saved after each change, survives being written as JSON, and is read again
+  after a reload or the Back button.
+- That the date's answer links to both words, which is tried for the second round alone.
 - That a closer round gets a bigger smile, and that any tag can be drawn as an enthusiasm.
-- Finding a word from what's typed, and that the field passes on each word that may be said.
-- Which twelve words are the ideas, and the collection itself, including its alphabetical order.
+- Finding a word from what's typed, and that a word which the field accepts is said after the count.
+- Which twelve words are the ideas, and the words and tags in the collection.
 
 ## The code
 
