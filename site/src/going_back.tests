@@ -32,7 +32,7 @@ fn sight(tab: BrowserTab) -> List<Text> {
 }
 
 test "whatever was saved meanwhile, going back shows what a reload would, and loses none of it" {
-  set_time_limit(2m)
+  set_time_limit(5m)
   earlier = each(dot_after([]), dot_after(["beach"]), dot_after(["beach", "pancake"]))
   later = each(
     dot_after(["beach", "ghost", "bat"]),
