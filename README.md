@@ -13,23 +13,19 @@ been tried only in Chromium.
     stet prove          # proves the claims
     stet release        # writes the site to site/dist
 
-## Open questions for the owner
+## Limits
 
-The spec doesn't settle these.
+The owner has settled these.
 
-- **Must the date's secrets hold against a cheat?** The enthusiasms are in the tab's storage, where
-  they can be read or changed. A copy of the tab has the same date, so a player can hear the sealed
-  word there first. If a save fails, the page says so, and a reload then goes back to an earlier
-  round. Stopping all that would take a server.
-- **Should the ideas give so much away?** After the first round, the date's word is among the twelve
-  in over 99% of simulated rounds. Mixing in weaker words would make the game harder.
-- **Must the date's word always link to both of the last two?** The scoring favors that, and doesn't
-  require it. In simulated evenings the date passed over such a word twice, and never before
-  round 133. To require it would mean that the highest score doesn't always win.
-- **Should an evening outlast any update to the game?** If a change to the words or the points would
-  have altered a round that's been played, a reload begins a new evening, and doesn't say why. The
-  alternative is to save the whole collection and the points with each evening.
-- **Should Another date ask first?** One press discards the napkin and the bill.
+- **The date's secrets don't hold against a cheat.** The enthusiasms are in the tab's storage, where
+  they can be read or changed, and a copy of the tab has the same date. If a save fails, the page
+  says so, and a reload then goes back to an earlier round.
+- **Drinks keeps its free ideas,** though after the first round the date's word is among the twelve
+  in over 99% of simulated rounds.
+- **The highest score wins,** even if that word doesn't link to both of the last two.
+- **An update may drop an evening.** If a change to the words or the points would have altered a
+  round that's been played, a reload begins a new evening, and doesn't say why.
+- **Another date doesn't ask first.** One press discards the napkin and the bill.
 
 ## How to play
 
@@ -40,9 +36,33 @@ There are 321 words, each tagged with places, uses, colors and moods. Press a ta
 that have it, or open the whole menu. The twelve ideas on the card are the words that a date with no
 enthusiasms would like best, in alphabetical order. In the first round they're random.
 
-There's no limit on rounds. **Call it a night** ends the evening without a match, and you still get
-the napkin and the bill. **Keep the napkin** saves it as an SVG file. Each tab has its own evening,
-which outlasts a reload and goes when the tab is closed. The Back button never undoes a round.
+Until the first word, you can switch between **Drinks** and **Dinner**, with the same date. A new tab
+begins with Drinks, and **Another date** keeps your last choice.
+
+At Drinks there's no limit on rounds, and no score. **Call it a night** ends the evening without a
+match, and you still get the napkin and the bill. **Keep the napkin** saves it as an SVG file. Each
+tab has its own evening, which outlasts a reload and goes when the tab is closed. The Back button
+never undoes a round.
+
+### Dinner
+
+- **There are three courses:** starter, main and dessert. Each ends at a match or its sixth miss, and
+  has its own napkin. A course's first round has no last two words, so links earn nothing there.
+  Your date learns from all your words in the dinner, and none from an earlier course may be said.
+- **The waiter** has the ideas. In a course's first round they're random and free, and a reload draws
+  new ones. After that they're hidden until you press **Ask the waiter**, which pays for that round
+  only. Typing, browsing by tag and the whole menu are free. Once the count has begun, it's too late
+  to ask, or to switch to Drinks.
+- **A matched course earns 10 hearts,** less 1 for each miss in it and 2 for each round with the
+  waiter, but at least 1. Any other course earns none.
+- **The guess** comes after dessert, or when you call it a night. Choose your date's place, use, color
+  and mood, and hand in all four. Each right one earns 3 hearts. Only then does the bill come, with
+  a total out of 42.
+- **Your best** total is kept in the browser, for all its tabs. A dinner counts once its guess is in.
+  Your first is a new best whatever it earns, and a tie isn't one. A bill stops saying "a new best"
+  once another tab has beaten it.
+- A reload or the Back button brings a dinner back where it was, with any ideas that were paid for
+  and any guesses that were chosen.
 
 ## How your date thinks
 
