@@ -1,19 +1,26 @@
 // One date, from the first word to the last. Its fields can only be changed here, and the claims
 // on the type hold the whole page to the rules of the game.
 import ./choosing { choose, is_choice }
+import ./courses { Plan, coming_course, ends_course, ends_talk }
 import ./rounds { Round, was_said }
 import ./scoring { Outlook }
 import ./tags { Tag }
 import ./words { Word }
 
-pub type Refusal = evening_is_over | not_on_the_menu | already_said
+pub type Refusal = evening_is_over | not_talking | not_on_the_menu | already_said
+
+// Drinks goes straight from talking to over. Dinner stops for a napkin after each course, and then
+// for the guess.
+pub type Stage = talking | napkin | guessing | over
 
 pub type Evening {
   pub readonly menu: List<Word>,
   pub readonly enthusiasms: List<Tag>,
+  pub readonly plan: Plan,
+  pub readonly stage: Stage,
   pub readonly rounds: List<Round>,
-  // The word that the date has committed to for the coming round, or none once the evening is
-  // over. It follows from the other fields, so it's only secret from code that has no Evening.
+  // The word that the date has committed to for the coming round, or none if they aren't talking.
+  // It follows from the other fields, so it's only secret from code that has no Evening.
   sealed: Word?,
 }
   // No word from an earlier round is said again, by either of them.
@@ -22,22 +29,32 @@ pub type Evening {
   }
   // Each of the date's words had the highest score, going only by the rounds before it.
   claim every at, round in @rounds {
-    is_choice(round.theirs, @menu, Outlook { enthusiasms: @enthusiasms, earlier: @rounds[..at] })
+    is_choice(round.theirs, @menu, outlook_after(@rounds[..at], @enthusiasms, @plan))
   }
   claim if @sealed is some(word) {
-    is_choice(word, @menu, Outlook { enthusiasms: @enthusiasms, earlier: @rounds })
+    is_choice(word, @menu, outlook_after(@rounds, @enthusiasms, @plan))
   }
+  claim (@sealed is not none) == (@stage == :talking)
   claim every round in @rounds { @menu.has(round.yours) }
-  // A match is the end of the evening.
+  // Each round is in the course that was due, and none comes after the end.
   claim every at, round in @rounds {
-    if round.is_match() { at == @rounds.size - 1 and @sealed is none }
+    round.course == coming_course(@plan, @rounds[..at]) and not ends_talk(@rounds[..at])
+  }
+  claim if @stage == :talking { not ends_talk(@rounds) }
+  claim if @stage == :napkin { ends_course(@rounds) }
+  claim if @plan == :drinks { @stage is :talking | :over }
+  // At drinks, a match is the end of the evening.
+  claim every at, round in @rounds {
+    if @plan == :drinks and round.is_match() { at == @rounds.size - 1 and @stage == :over }
   }
   claim every method { keeps_its_word(old self, self) }
 
-// It's still the same date, who has either done nothing, or been left, or said the sealed word.
+// It's still the same date, who has either done nothing, or been left, or said the sealed word, or
+// sealed one to open the next course. The plan is fixed once there's been a round.
 pub spec fn keeps_its_word(was: Evening, now: Evening) -> Bool {
   is_untouched = now.rounds == was.rounds and now.sealed == was.sealed
-  is_left = now.rounds == was.rounds and now.sealed is none
+  is_left = now.rounds == was.rounds and now.stage is :guessing | :over
+  has_moved_on = now.rounds == was.rounds and was.stage == :napkin
   has_spoken = was.sealed is some(sealed)
     and now.rounds.last() is some(last)
     and last.theirs == sealed
@@ -45,43 +62,71 @@ pub spec fn keeps_its_word(was: Evening, now: Evening) -> Bool {
 
   now.menu == was.menu
     and now.enthusiasms == was.enthusiasms
-    and (is_untouched or is_left or has_spoken)
+    and (now.plan == was.plan or now.rounds.is_empty())
+    and (is_untouched or is_left or has_moved_on or has_spoken)
 }
 
-pub fn Evening.new(take menu: List<Word>, take enthusiasms: List<Tag>) -> Evening {
-  claim result.menu == menu and result.enthusiasms == enthusiasms
-  claim result.rounds.is_empty() and result.is_over() == menu.is_empty()
-
-  sealed = choose(menu, Outlook { enthusiasms, earlier: [] })
-  Evening { menu, enthusiasms, rounds: [], sealed }
+// What the date has to go on when choosing a word for the round after these.
+fn outlook_after(rounds: [Round], enthusiasms: [Tag], plan: Plan) -> Outlook {
+  Outlook { enthusiasms, earlier: rounds, course: coming_course(plan, rounds) }
 }
 
-pub fn Evening.is_over(self) -> Bool { @sealed is none }
+// Where an evening goes when no more words will be said.
+fn after_talk(plan: Plan) -> Stage {
+  if plan == :dinner { :guessing } else { :over }
+}
+
+pub fn Evening.new(
+  take menu: List<Word>,
+  take enthusiasms: List<Tag>,
+  plan: Plan = :drinks,
+) -> Evening {
+  claim result.menu == menu and result.enthusiasms == enthusiasms and result.plan == plan
+  claim result.rounds.is_empty() and result.is_talking() != menu.is_empty()
+
+  sealed = choose(menu, outlook_after([], enthusiasms, plan))
+  stage = if sealed is none { after_talk(plan) } else { Stage.talking }
+  Evening { menu, enthusiasms, plan, stage, rounds: [], sealed }
+}
+
+pub fn Evening.is_talking(self) -> Bool { @stage == :talking }
+
+pub fn Evening.is_over(self) -> Bool { @stage == :over }
 
 pub fn Evening.is_matched(self) -> Bool { @rounds.last() is some(last) and last.is_match() }
 
-// There's been a match, or no word is left.
+// There's been a match at drinks, or dessert has ended, or no word is left.
 pub spec fn Evening.has_run_its_course(self) -> Bool {
-  @is_matched() or every word in @menu { was_said(word, @rounds) }
+  ends_talk(@rounds) or every word in @menu { was_said(word, @rounds) }
 }
 
 // What the date had to go on when choosing a word for the round at this position.
 pub fn Evening.outlook_before(self, at: Int) -> Outlook {
   require 0 <= at <= @rounds.size
 
-  Outlook { enthusiasms: @enthusiasms, earlier: @rounds[..at] }
+  outlook_after(@rounds[..at], @enthusiasms, @plan)
+}
+
+// This does nothing once a word has been said.
+pub fn Evening.switch_to(edit self, plan: Plan) {
+  claim @plan == if @is_talking() and @rounds.is_empty() { plan } else { old @plan }
+  claim identical(self, Evening { ..old self, plan: @plan })
+
+  if @is_talking() and @rounds.is_empty() { @plan = plan }
 }
 
 pub fn Evening.refusal_of(self, word: Word) -> Refusal? {
   // The player is never given a false reason.
   claim match result {
-    some(:evening_is_over) => @sealed is none
+    some(:evening_is_over) => @stage == :over
+    some(:not_talking) => @stage is :napkin | :guessing
     some(:not_on_the_menu) => not @menu.has(word)
     some(:already_said) => was_said(word, @rounds)
-    none => @sealed is not none and @menu.has(word) and not was_said(word, @rounds)
+    none => @stage == :talking and @menu.has(word) and not was_said(word, @rounds)
   }
 
   if @is_over() { return :evening_is_over }
+  if not @is_talking() { return :not_talking }
   if not @menu.has(word) { return :not_on_the_menu }
   if was_said(word, @rounds) { return :already_said }
   none
@@ -89,28 +134,55 @@ pub fn Evening.refusal_of(self, word: Word) -> Refusal? {
 
 // Says the player's word and the sealed one together, and has the date seal the next.
 pub fn Evening.say(edit self, word: Word) {
-  claim succeeds == (not old @is_over() and @menu.has(word) and not was_said(word, old @rounds))
+  claim succeeds == (old @is_talking() and @menu.has(word) and not was_said(word, old @rounds))
   claim if fails { identical(self, old self) }
-  claim if succeeds { @is_over() == @has_run_its_course() }
+  claim if succeeds and ends_course(@rounds) { @stage == :napkin }
+  claim if succeeds and not ends_course(@rounds) {
+    @stage == if @has_run_its_course() { after_talk(@plan) } else { Stage.talking }
+  }
+
   claim if succeeds and old @sealed is some(theirs) { @is_matched() == (word.name == theirs.name) }
   claim if succeeds and old @sealed is some(theirs) {
-    @rounds == old @rounds + [Round { yours: word, theirs }]
+    @rounds
+      == old @rounds + [Round { yours: word, theirs, course: coming_course(@plan, old @rounds) }]
   }
 
   if @refusal_of(word) is some(refusal) { fail refusal }
-  round = Round { yours: word, theirs: @sealed else panic("an open evening has a sealed word") }
-  @rounds.push(round)
-  @sealed = if round.is_match() {
-    none
+  theirs = @sealed else panic("a date who's talking has a sealed word")
+  @rounds.push(Round { yours: word, theirs, course: coming_course(@plan, @rounds) })
+  (@stage, @sealed) = if ends_course(@rounds) {
+    (:napkin, none)
   } else {
-    choose(@menu, Outlook { enthusiasms: @enthusiasms, earlier: @rounds })
+    talk_on(@menu, outlook_after(@rounds, @enthusiasms, @plan), @plan)
   }
 }
 
-// Ends the evening without a match.
-pub fn Evening.leave(edit self) {
-  claim @is_over() and @rounds == old @rounds
+// Goes from a course's napkin to the next course, or to the guess. Otherwise it does nothing.
+pub fn Evening.move_on(edit self) {
+  claim identical(self, Evening { ..old self, stage: @stage, sealed: @sealed })
+  claim if old @stage == :napkin {
+    @stage == if @has_run_its_course() { Stage.guessing } else { Stage.talking }
+  } else {
+    identical(self, old self)
+  }
 
+  if @stage != :napkin { return }
+  (@stage, @sealed) = talk_on(@menu, outlook_after(@rounds, @enthusiasms, @plan), @plan)
+}
+
+// The date seals a word for another round, if there's to be one.
+fn talk_on(menu: [Word], outlook: Outlook, plan: Plan) -> (Stage, Word?) {
+  sealed = if ends_talk(outlook.earlier) { none } else { choose(menu, outlook) }
+  (if sealed is none { after_talk(plan) } else { :talking }, sealed)
+}
+
+// Ends the talk early. That's the end of drinks, and at dinner it leads to the guess.
+pub fn Evening.leave(edit self) {
+  claim @rounds == old @rounds and @plan == old @plan
+  claim @stage == if @plan == :drinks or old @is_over() { Stage.over } else { Stage.guessing }
+
+  if @is_over() { return }
+  @stage = after_talk(@plan)
   @sealed = none
 }
 
@@ -128,7 +200,7 @@ pub proof fn no_name_comes_back(evening: Evening, earlier: Int, later: Int) {
 // Two evenings that have gone the same way so far get the same word from the date, whatever the
 // player says in that round or after it.
 pub proof fn cannot_peek(one: Evening, other: Evening, at: Int) {
-  require one.menu == other.menu and one.enthusiasms == other.enthusiasms
+  require one.menu == other.menu and one.enthusiasms == other.enthusiasms and one.plan == other.plan
   require 0 <= at < min(one.rounds.size, other.rounds.size)
   require one.rounds[..at] == other.rounds[..at]
 
@@ -137,7 +209,7 @@ pub proof fn cannot_peek(one: Evening, other: Evening, at: Int) {
 
 // So if the player says the same words again, so does the date.
 pub proof fn follows_from_your_words(one: Evening, other: Evening, count: Int) {
-  require one.menu == other.menu and one.enthusiasms == other.enthusiasms
+  require one.menu == other.menu and one.enthusiasms == other.enthusiasms and one.plan == other.plan
   require 0 <= count <= min(one.rounds.size, other.rounds.size)
   require every at in 0..count { one.rounds[at].yours == other.rounds[at].yours }
 

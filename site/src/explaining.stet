@@ -1,5 +1,6 @@
 // Why the date said what it did, for when the evening is over.
 import ./choosing { choose, is_choice }
+import ./courses { last_words }
 import ./evening { Evening }
 import ./price_list { itemizes }
 import ./rounds { Round, was_said }
@@ -9,7 +10,7 @@ import ./words { Word }
 pub data Tally { word: Word, credits: List<Credit>, score: Int }
 
 pub data Explanation {
-  // The two words that the links lead to. The first round has none.
+  // The two words that the links lead to. The first round has none, and nor has a course's first.
   previous: Round?,
   theirs: Tally,
   // The player's word, scored as the date would have scored it, and its place among all the words
@@ -36,12 +37,17 @@ spec fn accounts_for(tally: Tally, word: Word, outlook: Outlook) -> Bool {
 pub fn explain(evening: Evening, at: Int) -> Explanation {
   require 0 <= at < evening.rounds.size
   spec said = evening.rounds[at]
-  spec before = Outlook { enthusiasms: evening.enthusiasms, earlier: evening.rounds[..at] }
+  spec before = Outlook {
+    enthusiasms: evening.enthusiasms,
+    earlier: evening.rounds[..at],
+    course: said.course,
+  }
 
   // Each side is about the word that was said, and the links lead to the round before.
   claim accounts_for(result.theirs, said.theirs, before)
   claim accounts_for(result.yours, said.yours, before)
-  claim result.previous == if at == 0 { none } else { some(evening.rounds[at - 1]) }
+  spec is_opening = at == 0 or evening.rounds[at - 1].course != said.course
+  claim result.previous == if is_opening { none } else { some(evening.rounds[at - 1]) }
 
   // No word that the date could have said beats its total.
   claim every rival in evening.menu {
@@ -82,7 +88,7 @@ pub fn explain(evening: Evening, at: Int) -> Explanation {
   yours = tally(round.yours, outlook)
   rivals = evening.menu.filter(word => word != round.theirs)
   Explanation {
-    previous: outlook.earlier.last(),
+    previous: last_words(round.course, outlook.earlier),
     theirs: tally(round.theirs, outlook),
     your_place: 1 + count_above(yours.score, evening.menu, outlook),
     yours,

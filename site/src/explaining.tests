@@ -1,4 +1,6 @@
-import ./helpers { word }
+import ./helpers { dinner_after, three_courses, word }
+import ./scoring { Reason }
+import ./tags { Tag }
 
 test "an explanation says when an enthusiasm changed the date's mind" {
   menu = ["beach", "coconut", "coffee", "ghost", "pancake"].map(name => word(name))
@@ -17,4 +19,16 @@ test "the last word on the menu has no runner-up" {
   var evening = Evening([word("beach")], [])
   evening.say(word("beach"))
   expect explain(evening, 0).runner_up is none
+}
+
+test "a course's first round has no links, but has what the date learned in earlier courses" {
+  explanation = explain(dinner_after(three_courses), 5)
+  expect explanation.previous is none and explanation.theirs.word.name == "chef"
+  expect explanation.theirs.credits.map(credit => (credit.tag, credit.reason, credit.points)) == [
+    (Tag.cafe, Reason.enthusiasm, 3),
+    (Tag.busy, Reason.enthusiasm, 3),
+    (Tag.cafe, Reason.hunch(2), 1),
+    (Tag.white, Reason.hunch(2), 1),
+  ]
+  expect explanation.runner_up?.word == word("computer") and explanation.runner_up?.score == 8
 }

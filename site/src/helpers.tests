@@ -1,4 +1,5 @@
 import ./collection
+import ./evening { Evening }
 import ./rounds { Round }
 import ./words { Word }
 
@@ -7,3 +8,24 @@ pub fn word(name: Str) -> Word { collection.named(name) else panic("{name} isn't
 pub fn round(yours: Str, theirs: Str) -> Round {
   Round { yours: word(yours), theirs: word(theirs) }
 }
+
+// Dinner with Dot, who loves the cafe, waking, black and being busy. It moves on from each napkin
+// that has a word after it.
+pub fn dinner_after(names: [Text]) -> Evening {
+  var evening = Evening(collection.all_words, [:cafe, :waking, :black, :busy], plan: :dinner)
+  for name in names {
+    evening.move_on()
+    evening.say(word(name))
+  }
+
+  evening
+}
+
+// Against Dot, these match in the starter's second round and the main's third, and miss all through
+// dessert.
+pub const three_courses: List<Text> = [
+  "beach", "pancake", "moon", "owl", "chess", "cat", "dog", "horse", "cow", "pig", "sheep",
+]
+
+// These match in the starter's last round.
+pub const slow_starter: List<Text> = ["beach", "honey", "lion", "sun", "trumpet", "bell"]

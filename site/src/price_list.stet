@@ -12,9 +12,9 @@ pub spec fn link_points(tag: Tag) -> Int {
   }
 }
 
-// The last word on that side has this tag.
+// The last word on that side has this tag, and was said in the same course.
 spec fn leads_to(tag: Tag, side: Side, outlook: Outlook) -> Bool {
-  outlook.earlier.last() is some(last) and match side {
+  outlook.earlier.last() is some(last) and last.course == outlook.course and match side {
     :yours => last.yours.tags.has(tag)
     :theirs => last.theirs.tags.has(tag)
   }

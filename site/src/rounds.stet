@@ -1,7 +1,13 @@
+import ./courses { Course }
 import ./words { Word }
 
 // The two words that were said at the same moment. "Yours" is always the player's.
-pub data Round { yours: Word, theirs: Word }
+pub data Round {
+  yours: Word,
+  theirs: Word,
+  // Drinks has no courses.
+  course: Course? = none,
+}
 
 pub fn Round.is_match(self) -> Bool { @yours.name == @theirs.name }
 

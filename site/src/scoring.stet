@@ -1,6 +1,7 @@
 // How the date scores a word. Every point is credited to one of the word's tags for a stated
 // reason, and a score is only ever the sum of those credits, so the explanation can't drift from
 // the choice.
+import ./courses { Course, last_words }
 import ./price_list { is_as_good, is_best_link, itemizes, link_points, links_to_both }
 import ./rounds { Round }
 import ./tags { Tag }
@@ -21,7 +22,8 @@ pub type Reason =
 pub data Credit { tag: Tag, reason: Reason, points: Int }
 
 // All that the date may take into account. The word that the player is about to say isn't here.
-pub data Outlook { enthusiasms: List<Tag>, earlier: List<Round> }
+// `earlier` has the whole evening's rounds, and `course` is that of the round being chosen for.
+pub data Outlook { enthusiasms: List<Tag>, earlier: List<Round>, course: Course? = none }
 
 pub fn mentions(tag: Tag, rounds: [Round]) -> Size {
   claim result == rounds.count(round => round.yours.tags.has(tag))
@@ -79,7 +81,7 @@ fn links(shared: [Tag], side: Side, is_bridge: Bool) -> List<Credit> {
 fn Outlook.links(self, word: Word) -> List<Credit> {
   claim itemizes(result, word, self, reason => reason is :strongest_link(_) | :link(_))
 
-  last = @earlier.last() else return []
+  last = last_words(@course, @earlier) else return []
   (yours, theirs) = (shared_with(word, last.yours), shared_with(word, last.theirs))
   is_bridge = not yours.is_empty() and not theirs.is_empty()
   prove is_bridge == links_to_both(word, self)

@@ -26,6 +26,7 @@ fn excuse(refusal: Refusal, word: Word) -> Text {
   match refusal {
     :already_said => "{word.shouted()} has already been said. Think of something new."
     :not_on_the_menu => "{word.shouted()} isn't on tonight's menu."
+    :not_talking => "This isn't the moment for a word."
     :evening_is_over => "The evening is over."
   }
 }

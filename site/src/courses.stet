@@ -1,0 +1,69 @@
+// How an evening is divided. Drinks is one run of rounds, and dinner has three courses.
+import ./rounds { Round }
+
+pub const most_misses = 6
+
+pub table Plan | title: Str {
+  drinks       | "Drinks"
+  dinner       | "Dinner"
+}
+
+pub table Course | title: Str {
+  starter        | "Starter"
+  main           | "Main"
+  dessert        | "Dessert"
+}
+
+// Dessert is the last.
+pub table course_after(course: Course) -> Course? {
+  :starter => :main
+  :main    => :dessert
+  :dessert => none
+}
+
+pub fn rounds_in(course: Course?, rounds: [Round]) -> List<Round> {
+  rounds.filter(round => round.course == course)
+}
+
+pub fn misses_in(course: Course, rounds: [Round]) -> Size {
+  rounds.count(round => round.course == course and not round.is_match())
+}
+
+// The last of these rounds was the end of its course.
+pub fn ends_course(rounds: [Round]) -> Bool {
+  claim result
+    == (rounds.last() is some(last)
+      and last.course is not none
+      and (last.yours.name == last.theirs.name
+        or rounds.count(
+          round => round.course == last.course and round.yours.name != round.theirs.name
+        ) >= 6))
+
+  last = rounds.last() else return false
+  last.course is some(course) and (last.is_match() or misses_in(course, rounds) >= most_misses)
+}
+
+// No round may follow these: there's been a match at drinks, or dessert has ended.
+pub fn ends_talk(rounds: [Round]) -> Bool {
+  last = rounds.last() else return false
+  if last.course is none {
+    last.is_match()
+  } else {
+    last.course == :dessert and ends_course(rounds)
+  }
+}
+
+// The course that the round after these belongs to, which is none at drinks.
+pub fn coming_course(plan: Plan, rounds: [Round]) -> Course? {
+  claim (result is none) == (plan == :drinks)
+
+  if plan == :drinks { return none }
+  course = rounds.last()?.course else return :starter
+  if ends_course(rounds) { course_after(course) else course } else { course }
+}
+
+// The two words to look between, after these rounds. A course's first round has none.
+pub fn last_words(course: Course?, rounds: [Round]) -> Round? {
+  last = try rounds.last()
+  if last.course == course { last } else { none }
+}
