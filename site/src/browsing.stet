@@ -1,6 +1,7 @@
 // Help for a player who's looking for a word. None of it is told the date's enthusiasms or the
 // sealed word.
 import ./choosing { unsaid }
+import ./courses { Course }
 import ./rounds { Round, was_said }
 import ./scoring { Outlook }
 import ./tags { Tag }
@@ -10,10 +11,10 @@ pub const idea_count = 12
 
 // The words that a date with no enthusiasms would score highest. They're in alphabetical order, so
 // the favorite doesn't stand out.
-pub fn ideas(menu: [Word], rounds: [Round]) -> List<Word> {
+pub fn ideas(menu: [Word], rounds: [Round], course: Course? = none) -> List<Word> {
   claim every word in result { menu.has(word) and not was_said(word, rounds) }
 
-  outlook = Outlook { enthusiasms: [], earlier: rounds }
+  outlook = Outlook { enthusiasms: [], earlier: rounds, course }
   var best = unsaid(menu, rounds).sorted_by(word => -outlook.score(word))
   best.truncate(idea_count)
   best.sort_by(word => word.name)

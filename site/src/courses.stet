@@ -67,3 +67,8 @@ pub fn last_words(course: Course?, rounds: [Round]) -> Round? {
   last = try rounds.last()
   if last.course == course { last } else { none }
 }
+
+// The ideas for the round after these are the waiter's.
+pub fn ideas_have_a_price(plan: Plan, rounds: [Round]) -> Bool {
+  plan == :dinner and last_words(coming_course(plan, rounds), rounds) is not none
+}

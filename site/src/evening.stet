@@ -1,7 +1,7 @@
 // One date, from the first word to the last. Its fields can only be changed here, and the claims
 // on the type hold the whole page to the rules of the game.
 import ./choosing { choose, is_choice }
-import ./courses { Plan, coming_course, ends_course, ends_talk }
+import ./courses { Plan, coming_course, ends_course, ends_talk, ideas_have_a_price }
 import ./rounds { Round, was_said }
 import ./scoring { Outlook }
 import ./tags { Tag }
@@ -19,6 +19,8 @@ pub type Evening {
   pub readonly plan: Plan,
   pub readonly stage: Stage,
   pub readonly rounds: List<Round>,
+  // The waiter has been asked in the coming round.
+  pub readonly has_waiter: Bool = false,
   // The word that the date has committed to for the coming round, or none if they aren't talking.
   // It follows from the other fields, so it's only secret from code that has no Evening.
   sealed: Word?,
@@ -47,7 +49,14 @@ pub type Evening {
   claim every at, round in @rounds {
     if @plan == :drinks and round.is_match() { at == @rounds.size - 1 and @stage == :over }
   }
-  claim every method { keeps_its_word(old self, self) }
+  // Nobody pays for ideas that are free.
+  claim if @has_waiter { @stage == :talking and ideas_have_a_price(@plan, @rounds) }
+  claim every at, round in @rounds {
+    if round.had_waiter { ideas_have_a_price(@plan, @rounds[..at]) }
+  }
+  claim every method {
+    keeps_its_word(old self, self) and takes_nothing_back(old self, self)
+  }
 
 // It's still the same date, who has either done nothing, or been left, or said the sealed word, or
 // sealed one to open the next course. The plan is fixed once there's been a round.
@@ -64,6 +73,15 @@ pub spec fn keeps_its_word(was: Evening, now: Evening) -> Bool {
     and now.enthusiasms == was.enthusiasms
     and (now.plan == was.plan or now.rounds.is_empty())
     and (is_untouched or is_left or has_moved_on or has_spoken)
+}
+
+// A waiter who has been asked is charged to that round, if it's ever played.
+pub spec fn takes_nothing_back(was: Evening, now: Evening) -> Bool {
+  if now.rounds.get(was.rounds.size) is some(played) {
+    played.had_waiter == was.has_waiter and not now.has_waiter
+  } else {
+    now.has_waiter or not was.has_waiter or now.stage == :guessing
+  }
 }
 
 // What the date has to go on when choosing a word for the round after these.
@@ -143,18 +161,28 @@ pub fn Evening.say(edit self, word: Word) {
 
   claim if succeeds and old @sealed is some(theirs) { @is_matched() == (word.name == theirs.name) }
   claim if succeeds and old @sealed is some(theirs) {
-    @rounds
-      == old @rounds + [Round { yours: word, theirs, course: coming_course(@plan, old @rounds) }]
+    course = coming_course(@plan, old @rounds)
+    @rounds == old @rounds + [Round { yours: word, theirs, course, had_waiter: old @has_waiter }]
   }
 
   if @refusal_of(word) is some(refusal) { fail refusal }
   theirs = @sealed else panic("a date who's talking has a sealed word")
-  @rounds.push(Round { yours: word, theirs, course: coming_course(@plan, @rounds) })
+  course = coming_course(@plan, @rounds)
+  @rounds.push(Round { yours: word, theirs, course, had_waiter: @has_waiter })
+  @has_waiter = false
   (@stage, @sealed) = if ends_course(@rounds) {
     (:napkin, none)
   } else {
     talk_on(@menu, outlook_after(@rounds, @enthusiasms, @plan), @plan)
   }
+}
+
+// This does nothing if the ideas are free, or have been paid for already.
+pub fn Evening.ask_waiter(edit self) {
+  claim @has_waiter == (@is_talking() and ideas_have_a_price(@plan, @rounds))
+  claim identical(self, Evening { ..old self, has_waiter: @has_waiter })
+
+  if @is_talking() and ideas_have_a_price(@plan, @rounds) { @has_waiter = true }
 }
 
 // Goes from a course's napkin to the next course, or to the guess. Otherwise it does nothing.
@@ -184,6 +212,7 @@ pub fn Evening.leave(edit self) {
   if @is_over() { return }
   @stage = after_talk(@plan)
   @sealed = none
+  @has_waiter = false
 }
 
 // This states the rule against repeats by comparing the names themselves. The code and the
@@ -211,7 +240,10 @@ pub proof fn cannot_peek(one: Evening, other: Evening, at: Int) {
 pub proof fn follows_from_your_words(one: Evening, other: Evening, count: Int) {
   require one.menu == other.menu and one.enthusiasms == other.enthusiasms and one.plan == other.plan
   require 0 <= count <= min(one.rounds.size, other.rounds.size)
-  require every at in 0..count { one.rounds[at].yours == other.rounds[at].yours }
+  require every at in 0..count {
+    one.rounds[at].yours == other.rounds[at].yours
+      and one.rounds[at].had_waiter == other.rounds[at].had_waiter
+  }
 
   claim one.rounds[..count] == other.rounds[..count]
 

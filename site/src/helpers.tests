@@ -10,11 +10,12 @@ pub fn round(yours: Str, theirs: Str) -> Round {
 }
 
 // Dinner with Dot, who loves the cafe, waking, black and being busy. It moves on from each napkin
-// that has a word after it.
-pub fn dinner_after(names: [Text]) -> Evening {
+// that has a word after it, and asks the waiter in the rounds at these positions.
+pub fn dinner_after(names: [Text], waiter_at: List<Int> = []) -> Evening {
   var evening = Evening(collection.all_words, [:cafe, :waking, :black, :busy], plan: :dinner)
-  for name in names {
+  for at, name in names {
     evening.move_on()
+    if waiter_at.has(at) { evening.ask_waiter() }
     evening.say(word(name))
   }
 

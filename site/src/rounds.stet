@@ -7,6 +7,8 @@ pub data Round {
   theirs: Word,
   // Drinks has no courses.
   course: Course? = none,
+  // The player paid for this round's ideas.
+  had_waiter: Bool = false,
 }
 
 pub fn Round.is_match(self) -> Bool { @yours.name == @theirs.name }

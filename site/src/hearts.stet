@@ -1,0 +1,57 @@
+// Dinner's score. It's worked out afresh from what has happened, and never kept as a running total,
+// so nothing can be counted twice.
+import ./courses { Course, misses_in }
+import ./rounds { Round }
+
+pub const match_hearts = 10
+pub const least_match_hearts = 1
+pub const miss_price = 1
+pub const waiter_price = 2
+
+// How one course's hearts add up.
+pub data Reckoning { misses: Size, waiter_rounds: Size, is_matched: Bool }
+
+pub fn reckon(course: Course, rounds: [Round]) -> Reckoning {
+  claim result.misses
+    == rounds.count(round => round.course == course and round.yours.name != round.theirs.name)
+  claim result.waiter_rounds == rounds.count(round => round.course == course and round.had_waiter)
+  claim result.is_matched
+    == rounds.any(round => round.course == course and round.yours.name == round.theirs.name)
+
+  Reckoning {
+    misses: misses_in(course, rounds),
+    waiter_rounds: rounds.count(round => round.course == course and round.had_waiter),
+    is_matched: rounds.any(round => round.course == course and round.is_match()),
+  }
+}
+
+// What's left of a match's hearts once the misses and the waiter are paid for. It may be below
+// zero.
+pub fn Reckoning.balance(self) -> Int {
+  match_hearts - miss_price * @misses - waiter_price * @waiter_rounds
+}
+
+pub fn Reckoning.hearts(self) -> Int {
+  claim result == if @is_matched { max(1, 10 - @misses - 2 * @waiter_rounds) } else { 0 }
+
+  // A match is always worth more than none, and never more than a perfect course.
+  claim 0 <= result <= 10 and (result > 0) == @is_matched
+
+  if @is_matched { max(least_match_hearts, @balance()) } else { 0 }
+}
+
+pub fn hearts_so_far(rounds: [Round]) -> Int {
+  claim result
+    == reckon(:starter, rounds).hearts()
+      + reckon(:main, rounds).hearts()
+      + reckon(:dessert, rounds).hearts()
+
+  Course.all.sum(course => reckon(course, rounds).hearts())
+}
+
+// What a match in the coming round would earn.
+pub fn at_stake(course: Course, rounds: [Round], has_waiter: Bool) -> Int {
+  so_far = reckon(course, rounds)
+  waiter_rounds = so_far.waiter_rounds + if has_waiter { 1 } else { 0 }
+  Reckoning { ..so_far, waiter_rounds, is_matched: true }.hearts()
+}
