@@ -2,6 +2,7 @@
 // on the type hold the whole page to the rules of the game.
 import ./choosing { choose, is_choice }
 import ./courses { Plan, coming_course, ends_course, ends_talk, ideas_have_a_price }
+import ./guessing { still_to_guess }
 import ./rounds { Round, was_said }
 import ./scoring { Outlook }
 import ./tags { Tag }
@@ -21,6 +22,7 @@ pub type Evening {
   pub readonly rounds: List<Round>,
   // The waiter has been asked in the coming round.
   pub readonly has_waiter: Bool = false,
+  pub readonly guess: List<Tag> = [],
   // The word that the date has committed to for the coming round, or none if they aren't talking.
   // It follows from the other fields, so it's only secret from code that has no Evening.
   sealed: Word?,
@@ -54,6 +56,9 @@ pub type Evening {
   claim every at, round in @rounds {
     if round.had_waiter { ideas_have_a_price(@plan, @rounds[..at]) }
   }
+  // There's a guess only after dinner's last word, and dinner isn't over without a whole one.
+  claim @guess.is_empty() or (@plan == :dinner and @stage is :guessing | :over)
+  claim if @plan == :dinner and @stage == :over { still_to_guess(@guess) is none }
   claim every method {
     keeps_its_word(old self, self) and takes_nothing_back(old self, self)
   }
@@ -75,8 +80,10 @@ pub spec fn keeps_its_word(was: Evening, now: Evening) -> Bool {
     and (is_untouched or is_left or has_moved_on or has_spoken)
 }
 
-// A waiter who has been asked is charged to that round, if it's ever played.
+// A waiter who has been asked is charged to that round, if it's ever played. Nothing at all
+// changes once the evening is over, so a guess that's been handed in stands.
 pub spec fn takes_nothing_back(was: Evening, now: Evening) -> Bool {
+  if was.stage == :over { return now == was }
   if now.rounds.get(was.rounds.size) is some(played) {
     played.had_waiter == was.has_waiter and not now.has_waiter
   } else {
@@ -206,13 +213,30 @@ fn talk_on(menu: [Word], outlook: Outlook, plan: Plan) -> (Stage, Word?) {
 
 // Ends the talk early. That's the end of drinks, and at dinner it leads to the guess.
 pub fn Evening.leave(edit self) {
-  claim @rounds == old @rounds and @plan == old @plan
+  claim @rounds == old @rounds and @plan == old @plan and @guess == old @guess
   claim @stage == if @plan == :drinks or old @is_over() { Stage.over } else { Stage.guessing }
 
   if @is_over() { return }
   @stage = after_talk(@plan)
   @sealed = none
   @has_waiter = false
+}
+
+// This does nothing until it's time to guess, or once the guess is in.
+pub fn Evening.change_guess(edit self, take guess: List<Tag>) {
+  claim @guess == if @stage == :guessing { guess } else { old @guess }
+  claim identical(self, Evening { ..old self, guess: @guess })
+
+  if @stage == :guessing { @guess = guess }
+}
+
+// Ends dinner, if all four have been guessed. Otherwise it does nothing.
+pub fn Evening.hand_in(edit self) {
+  spec is_taken = old @stage == :guessing and still_to_guess(old @guess) is none
+  claim @stage == if is_taken { Stage.over } else { old @stage }
+  claim identical(self, Evening { ..old self, stage: @stage })
+
+  if @stage == :guessing and still_to_guess(@guess) is none { @stage = :over }
 }
 
 // This states the rule against repeats by comparing the names themselves. The code and the

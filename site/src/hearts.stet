@@ -1,12 +1,17 @@
 // Dinner's score. It's worked out afresh from what has happened, and never kept as a running total,
 // so nothing can be counted twice.
 import ./courses { Course, misses_in }
+import ./evening { Evening }
+import ./guessing { count_right }
 import ./rounds { Round }
+import ./tags { Kind }
 
 pub const match_hearts = 10
 pub const least_match_hearts = 1
 pub const miss_price = 1
 pub const waiter_price = 2
+pub const guess_hearts = 3
+pub const most_hearts = Course.all.size * match_hearts + Kind.all.size * guess_hearts
 
 // How one course's hearts add up.
 pub data Reckoning { misses: Size, waiter_rounds: Size, is_matched: Bool }
@@ -54,4 +59,16 @@ pub fn at_stake(course: Course, rounds: [Round], has_waiter: Bool) -> Int {
   so_far = reckon(course, rounds)
   waiter_rounds = so_far.waiter_rounds + if has_waiter { 1 } else { 0 }
   Reckoning { ..so_far, waiter_rounds, is_matched: true }.hearts()
+}
+
+// Only a dinner whose guess is in has a total, since it tells how many of the guesses are right.
+pub fn total_hearts(evening: Evening) -> Int? {
+  claim (result is not none) == (evening.plan == :dinner and evening.stage == :over)
+  claim if result is some(total) {
+    total == hearts_so_far(evening.rounds) + 3 * count_right(evening.guess, evening.enthusiasms)
+      and 0 <= total <= 42
+  }
+
+  if evening.plan == :drinks or not evening.is_over() { return none }
+  hearts_so_far(evening.rounds) + guess_hearts * count_right(evening.guess, evening.enthusiasms)
 }

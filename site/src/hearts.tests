@@ -1,4 +1,5 @@
 import ./helpers { dinner_after, slow_starter, three_courses, word }
+import ./tags { Tag }
 
 fn by_course(rounds: [Round]) -> List<Int> {
   Course.all.map(course => reckon(course, rounds).hearts())
@@ -32,4 +33,32 @@ test "the waiter can't be paid in a course's first round, or over a napkin" {
   var evening = dinner_after(["beach", "pancake"])
   evening.ask_waiter()
   expect not evening.has_waiter
+}
+
+test "a guess counts once all four are handed in, and then it can't be changed" {
+  var evening = dinner_after(three_courses, waiter_at: [3])
+  evening.move_on()
+  evening.change_guess([:cafe, :waking, :white])
+  evening.hand_in()
+  expect evening.stage == :guessing and total_hearts(evening) is none
+  evening.change_guess([:cafe, :waking, :white, :cozy])
+  evening.hand_in()
+  expect total_hearts(evening) == 21 and most_hearts == 42
+  evening.change_guess([:cafe, :waking, :black, :busy])
+  evening.leave()
+  evening.hand_in()
+  expect total_hearts(evening) == 21
+}
+
+test "a player who leaves keeps the hearts of the finished courses" {
+  var evening = dinner_after(["beach", "pancake", "moon"])
+  evening.ask_waiter()
+  evening.leave()
+  evening.change_guess([:cafe, :waking, :black, :cozy])
+  evening.hand_in()
+  expect by_course(evening.rounds) == [9, 0, 0] and total_hearts(evening) == 18
+}
+
+test "naming every tag is no way to guess right" {
+  expect count_right(Tag.all, [:cafe, :waking, :black, :busy]) == 0
 }
