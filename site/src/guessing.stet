@@ -35,10 +35,9 @@ pub fn is_right(kind: Kind, guess: [Tag], enthusiasms: [Tag]) -> Bool {
 
 pub fn count_right(guess: [Tag], enthusiasms: [Tag]) -> Size {
   claim result <= 4
-  claim result
-    == [Kind.place, Kind.use, Kind.color, Kind.mood].count(
-      kind => of_kind(guess, kind) is some(tag) and enthusiasms.has(tag)
-    )
+  claim result == [Kind.place, Kind.use, Kind.color, Kind.mood].count(
+    kind => of_kind(guess, kind) is some(tag) and enthusiasms.has(tag)
+  )
 
   Kind.all.count(kind => is_right(kind, guess, enthusiasms))
 }

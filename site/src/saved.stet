@@ -2,7 +2,8 @@
 // so nothing in storage can get around the rules.
 import json { Json }
 import ./collection
-import ./evening { Evening, follows_from_your_words }
+import ./courses { Plan }
+import ./evening { Evening, Stage, follows_from_your_words }
 import ./partners { Partner }
 import ./tags { Tag }
 
@@ -13,9 +14,16 @@ pub data Saved {
   // The date's words, which have to come out the same again. Older saves don't have them.
   heard: List<Text>? = none,
   is_over: Bool = false,
+  plan: Plan = :drinks,
+  // The rest only matters at dinner. `waiter` has an entry for each round, and the coming one.
+  stage: Stage = :talking,
+  waiter: List<Bool> = [],
+  guess: List<Tag> = [],
 }
 
 pub Saved is Json
+
+fn Saved.has_waiter_in(self, at: Int) -> Bool { @waiter.get(at) == true }
 
 spec fn is_record_of(saved: Saved, evening: Evening) -> Bool {
   saved.enthusiasms == evening.enthusiasms
@@ -23,6 +31,11 @@ spec fn is_record_of(saved: Saved, evening: Evening) -> Bool {
     and (every at, round in evening.rounds { round.yours.name == saved.said[at] })
     and (if saved.heard is some(heard) { heard == evening.rounds.map(round => round.theirs.name) })
     and (not saved.is_over or evening.is_over())
+    and saved.plan == evening.plan
+    and (saved.plan == :drinks or saved.stage == evening.stage)
+    and (every at, round in evening.rounds { round.had_waiter == saved.has_waiter_in(at) })
+    and evening.has_waiter == saved.has_waiter_in(evening.rounds.size)
+    and saved.guess == evening.guess
 }
 
 pub fn Saved.of(partner: Partner, evening: Evening) -> Saved {
@@ -35,6 +48,10 @@ pub fn Saved.of(partner: Partner, evening: Evening) -> Saved {
     said: evening.rounds.map(round => round.yours.name),
     heard: evening.rounds.map(round => round.theirs.name),
     is_over: evening.is_over(),
+    plan: evening.plan,
+    stage: evening.stage,
+    waiter: evening.rounds.map(round => round.had_waiter) + [evening.has_waiter],
+    guess: evening.guess,
   }
 }
 
@@ -70,16 +87,19 @@ pub fn Saved.replay(self) -> Evening? {
     if could_resume(self, was) { result is not none }
   }
 
-  // Unless the player had left, it's over only if the rules ended it.
-  claim if result is some(evening) and not @is_over {
+  // Unless the player had left, drinks is over only if the rules ended it.
+  claim if result is some(evening) and @plan == :drinks and not @is_over {
     evening.is_over() == evening.has_run_its_course()
   }
 
-  var evening = Evening(collection.all_words, @enthusiasms)
+  var evening = Evening(collection.all_words, @enthusiasms, plan: @plan)
   for at, name in @said {
-    invariant evening.rounds.size == at and evening.is_over() == evening.has_run_its_course()
+    invariant evening.rounds.size == at
     invariant every earlier in 0..at { evening.rounds[earlier].yours.name == @said[earlier] }
 
+    evening.move_on()
+    if @has_waiter_in(at) { evening.ask_waiter() }
+    if evening.has_waiter != @has_waiter_in(at) { return none }
     prove every was: Evening {
       if could_resume(self, was) {
         collection.named(name) == was.rounds[at].yours
@@ -100,7 +120,21 @@ pub fn Saved.replay(self) -> Evening? {
 
   answers = evening.rounds.map(round => round.theirs.name)
   if @heard is some(heard) and heard != answers { return none }
-  if @is_over { evening.leave() }
+  @finish(evening)
+}
+
+// Takes the steps that came after the last round, and is none if they can't have been taken.
+fn Saved.finish(self, take evening: Evening) -> Evening? {
+  has_waiter = @has_waiter_in(evening.rounds.size)
+  is_dinner = @plan == :dinner
+  if @stage != :napkin { evening.move_on() }
+  if has_waiter { evening.ask_waiter() }
+  if @is_over or (is_dinner and @stage == :guessing) { evening.leave() }
+  evening.change_guess(@guess)
+  if @is_over { evening.hand_in() }
+
+  if evening.has_waiter != has_waiter or evening.guess != @guess { return none }
+  if is_dinner and (evening.stage != @stage or evening.is_over() != @is_over) { return none }
   evening
 }
 

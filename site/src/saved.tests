@@ -31,3 +31,35 @@ test "a save from before the date's words were kept still comes back" {
   text = `{"partner":"dot","enthusiasms":["cafe","waking","black","busy"],"said":["beach"]}`
   expect json.decode<Saved>(text).replay()?.rounds == [helpers.round("beach", "coffee")].list()
 }
+
+type Step = say(pick: u16) | ask_waiter | move_on | leave | guess(is_whole: Bool) | hand_in
+
+test "a dinner comes back as it was, wherever it had got to" (known: u8, steps: [Step; 5]) {
+  count = Int(known) % (helpers.three_courses.size + 1)
+  var evening = helpers.dinner_after(helpers.three_courses[..count], waiter_at: [3, 6, 7])
+  for step in steps {
+    match step {
+      :say(pick) => {
+        word = collection.all_words[Int(pick) % collection.all_words.size]
+        if evening.refusal_of(word) is none { evening.say(word) }
+      }
+      :ask_waiter => evening.ask_waiter()
+      :move_on => evening.move_on()
+      :leave => evening.leave()
+      :guess(true) => evening.change_guess([:cafe, :art, :red, :busy])
+      :guess(false) => evening.change_guess([:red])
+      :hand_in => evening.hand_in()
+    }
+
+    expect json.decode<Saved>(json.encode(Saved.of(:dot, evening))).replay() == evening
+  }
+}
+
+test "a dinner that can't have gone that way doesn't come back" {
+  saved = Saved.of(:dot, helpers.dinner_after(["beach"]))
+  expect saved.replay() is not none
+  expect Saved { ..saved, waiter: [true] }.replay() is none
+  expect Saved { ..saved, stage: :napkin }.replay() is none
+  expect Saved { ..saved, guess: [:cafe] }.replay() is none
+  expect Saved { ..saved, stage: :over, is_over: true, guess: [:cafe] }.replay() is none
+}
