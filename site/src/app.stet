@@ -1,7 +1,7 @@
 import widgets/dialog
 import ./bill { Bill }
 import ./evening { Evening }
-import ./farewell { Farewell }
+import ./farewell { CourseEnd, Farewell }
 import ./help { Help }
 import ./menu_card { MenuCard }
 import ./reaction { Reaction }
@@ -14,6 +14,8 @@ import ./trail { Trail }
 // begun and changed only by the referee's functions, whose claims keep the date to its word.
 claim never uses Evening.new except [referee.saved_evening, referee.meet_someone_new]
 claim never uses Evening.say except [referee.saved_evening, referee.say]
+claim never uses Evening.switch_to except [referee.switch_to]
+claim never uses Evening.move_on except [referee.saved_evening, referee.move_on]
 claim never uses Evening.leave except [referee.saved_evening, referee.leave]
 
 // The saved evening is read only as the page starts, or when it's been changed from outside.
@@ -33,7 +35,12 @@ view Page() {
         <Reaction/>
       </div>
       <div id="turn" tabindex="-1">
-        if referee.seen.is_over() { <Farewell/> } else { <MenuCard/> }
+        match referee.seen.stage {
+          :talking => <MenuCard/>
+          :napkin => if referee.seen.course() is some(course) { <CourseEnd course={course}/> }
+          :guessing => <p>"Dinner is over."</p>
+          :over => <Farewell/>
+        }
       </div>
       <Trail rounds={referee.seen.rounds}/>
     </main>
@@ -49,7 +56,7 @@ view Masthead() {
 
   <header>
     <h1>"Saying the Same Thing"</h1>
-    if not referee.seen.is_over() and not referee.seen.rounds.is_empty() {
+    if referee.seen.stage is :talking | :napkin and not referee.seen.rounds.is_empty() {
       <button
         class="ghost"
         disabled={tonight.countdown is not none}

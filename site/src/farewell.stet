@@ -1,5 +1,6 @@
-// What takes the menu card's place when the evening is over.
+// What takes the menu card's place when drinks or a course is over.
 import browser
+import ./courses { Course, course_after }
 import ./napkin { Napkin }
 import ./referee
 import ./tonight
@@ -9,13 +10,36 @@ pub view Farewell() {
     <Napkin rounds={referee.seen.rounds} name={referee.seen.partner.title}/>
     <div class="row">
       <button class="primary" on.click={tonight.meet_someone_new()}>"Another date"</button>
-      <button on.click={save_napkin()}>"Keep the napkin"</button>
+      <KeepNapkin id="napkin"/>
       <button on.click={Window.scroll_to("bill")}>"Why those words?"</button>
     </div>
   </section>
 }
 
-fn save_napkin() {
-  napkin = document.query_selector("#napkin") else return
-  Files.download(File([XMLSerializer().serialize_to_string(napkin)], "napkin.svg"))
+pub view CourseEnd(course: Course) {
+  live id: HtmlName = "napkin-{course.name}"
+
+  <section aria-label="The napkin">
+    <Napkin id={@id} rounds={referee.seen.course_rounds()} name={referee.seen.partner.title}/>
+    <div class="row">
+      <button class="primary" on.click={tonight.move_on()}>{onward(course_after(course))}</button>
+      <KeepNapkin id={@id}/>
+    </div>
+  </section>
+}
+
+table onward(next: Course?) -> Str {
+  none           => "On to the guess"
+  some(:dessert) => "On to dessert"
+  else           => "On to the main"
+}
+
+// The file is named after the napkin's id.
+pub view KeepNapkin(id: HtmlName) {
+  <button on.click={save_napkin(id)}>"Keep the napkin"</button>
+}
+
+fn save_napkin(id: HtmlName) {
+  napkin = document.query_selector("#{id}") else return
+  Files.download(File([XMLSerializer().serialize_to_string(napkin)], "{id}.svg"))
 }

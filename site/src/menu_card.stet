@@ -1,8 +1,10 @@
 // The card on which the player works out what to say next.
 import random
 import ./browsing { idea_count, ideas, tagged }
+import ./choosing { unsaid }
 import ./collection { all_words }
 import ./pickers { TagButtons, WordButtons }
+import ./plan_choice { PlanChoice }
 import ./referee
 import ./rounds { Round }
 import ./tags { Tag }
@@ -13,17 +15,18 @@ import ./words { Word }
 
 pub view MenuCard() {
   var chosen_tags = List<Tag>()
-  var openers = random_words()
+  var shuffle = Random.below(1_000_000)
   var is_browsing = false
 
   live rounds = referee.seen.rounds
-  live last = @rounds.last()
+  live course = referee.seen.course()
+  live last = referee.seen.last()
   live offered = if not @chosen_tags.is_empty() {
     tagged(all_words, @rounds, @chosen_tags)
-  } else if @rounds.is_empty() {
-    @openers
+  } else if @last is none {
+    random_words(@shuffle, @rounds)
   } else {
-    ideas(all_words, @rounds)
+    ideas(all_words, @rounds, course: @course)
   }
 
   task forget_tags {
@@ -39,11 +42,17 @@ pub view MenuCard() {
   }
 
   <section class="menu-card light" aria-label="Your turn">
-    <p class="eyebrow">"Round {@rounds.size + 1}"</p>
+    if @rounds.is_empty() { <PlanChoice/> }
+    <p class="eyebrow">
+      if @course is some(course) { "{course.title} · " }
+      "Round {referee.seen.course_rounds().size + 1}"
+    </p>
     if @last is some(last) {
       <LastWords last={last} chosen={edit @chosen_tags}/>
-    } else {
+    } else if @rounds.is_empty() {
       <Opening/>
+    } else {
+      <FreshStart/>
     }
     <WordForm/>
     <DraftTags word={tonight.drafted_word} last={@last}/>
@@ -65,14 +74,19 @@ pub view MenuCard() {
       />
     </div>
     if @is_browsing {
-      <WholeMenu rounds={@rounds} on.pick={pick(value)} on.close={@is_browsing = false}/>
+      <WholeMenu
+        rounds={@rounds}
+        last={@last}
+        on.pick={pick(value)}
+        on.close={@is_browsing = false}
+      />
     }
   </section>
 }
 
-fn random_words() -> List<Word> {
-  var generator = random.new(Random.below(1_000_000))
-  generator.sample(all_words, idea_count).sorted_by(word => word.name)
+fn random_words(seed: Int, rounds: [Round]) -> List<Word> {
+  var generator = random.new(seed)
+  generator.sample(unsaid(all_words, rounds), idea_count).sorted_by(word => word.name)
 }
 
 view Opening() {
@@ -81,6 +95,14 @@ view Opening() {
     "You and {referee.seen.partner.title} each say a word at the same moment. Then you both look for one "
     <em>"between"</em>
     " those two, and again, until you blurt out the same thing."
+  </p>
+}
+
+view FreshStart() {
+  <h2>"Start afresh with any unsaid word."</h2>
+  <p class="intro">
+    "There's nothing to look between yet. {referee.seen.partner.title} is going by what they love, "
+    "and by what you seem to."
   </p>
 }
 

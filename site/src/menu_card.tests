@@ -1,5 +1,5 @@
 import test_tabs { BrowserTab, css, wait }
-import ./helpers { word }
+import ./helpers { dinner_after, three_courses, word }
 import ./visits { meet_dot, say }
 
 with test_tabs
@@ -74,4 +74,11 @@ test "in a later round, the card and the whole menu go by the latest two words" 
   // COCONUT is white like GHOST, and for eating and lazy like PANCAKE.
   tab.click("See the whole menu")
   expect tab.texts(css("dialog [aria-label=coconut] .dots")) == ["●◆◆"]
+}
+
+test "a course's random ideas leave out every word that's been said" (seed: u16) {
+  rounds = dinner_after(three_courses).rounds
+  words = random_words(seed, rounds)
+  expect Set.of(words.map(word => word.name)).size == 12
+  expect not words.any(word => rounds.any(round => round.includes(word)))
 }

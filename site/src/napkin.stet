@@ -10,14 +10,14 @@ const blue_pen: Literal = "#1f4f9e"
 const red_pen: Literal = "#b0234a"
 const pencil: Literal = "#75666a"
 
-pub view Napkin(rounds: [Round], name: Str) {
+pub view Napkin(rounds: [Round], name: Str, id: HtmlName = "napkin") {
   live height = napkin_height(rounds)
   live stops = List.filled_by(rounds.size, at => stop_for(rounds, at))
   live route = [start] + @stops
   live spoken = rounds.map(round => "{round.yours.name} and {round.theirs.name}").join(", then ")
 
   <svg
-    id="napkin"
+    id={id}
     viewBox="0 0 {napkin_width} {@height}"
     role="img"
     aria-label="A napkin sketch of both trails: {@spoken}"

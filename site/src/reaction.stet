@@ -11,8 +11,8 @@ pub view Reaction() {
   live tastes = noticed(@rounds)
 
   <div class="reaction" role="status">
-    <p class="remark">"“{remark(referee.seen.partner, @rounds, referee.seen.is_over())}”"</p>
-    if @rounds.last() is some(last) {
+    <p class="remark">"“{remark(referee.seen)}”"</p>
+    if referee.seen.last() is some(last) {
       percent = closeness(last)
       <p class="sr-only">
         "You said {last.yours.name}, and {referee.seen.partner.title} said {last.theirs.name}."

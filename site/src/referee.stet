@@ -2,6 +2,7 @@
 // enthusiasms or work out the sealed word, so keep it small.
 import storage
 import ./collection { all_words }
+import ./courses { Plan }
 import ./evening { Evening, Refusal, keeps_its_word }
 import ./partners { random_enthusiasms, random_partner }
 import ./saved { Saved }
@@ -33,7 +34,7 @@ task look_again {
 fn saved_evening() -> Evening {
   claim if @saved.value?.replay() is some(evening) { result == evening }
 
-  @saved.value?.replay() else new_evening()
+  @saved.value?.replay() else new_evening(:drinks)
 }
 
 // The Back button can wake this page after another copy of it has played on in the same tab.
@@ -45,13 +46,19 @@ fn catch_up() {
   @evening = saved_evening()
 }
 
-fn new_evening() -> Evening { Evening(all_words, random_enthusiasms()) }
+fn new_evening(plan: Plan) -> Evening { Evening(all_words, random_enthusiasms(), plan: plan) }
 
 pub fn refusal_of(word: Word) -> Refusal? {
   // This ties the answer to `gives_nothing_away`, so that it can't come to depend on a secret.
   claim result == @evening.refusal_of(word)
 
   @evening.refusal_of(word)
+}
+
+pub fn switch_to(plan: Plan) {
+  claim keeps_its_word(old @evening, @evening)
+
+  @evening.switch_to(plan)
 }
 
 pub fn say(word: Word) {
@@ -66,8 +73,15 @@ pub fn say(word: Word) {
   @evening.say(word)
 }
 
+pub fn move_on() {
+  claim keeps_its_word(old @evening, @evening)
+
+  @evening.move_on()
+}
+
 pub fn leave() {
-  claim @evening.is_over() and @evening.rounds == old @evening.rounds
+  claim @evening.stage is :guessing | :over and @evening.rounds == old @evening.rounds
+  claim @evening.is_over() == (@evening.plan == :drinks or (old @evening).is_over())
   claim keeps_its_word(old @evening, @evening)
 
   @evening.leave()
@@ -81,10 +95,11 @@ pub fn meet_someone_new() {
   claim if (old @evening).is_over() {
     @evening.rounds.is_empty()
       and @evening.menu == all_words
+      and @evening.plan == old @evening.plan
       and any random_enthusiasms() returned drawn { @evening.enthusiasms == drawn }
   }
 
   if not @evening.is_over() { return }
   @partner = @partner.next()
-  @evening = new_evening()
+  @evening = new_evening(@evening.plan)
 }

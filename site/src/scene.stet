@@ -8,7 +8,7 @@ import ./words { Word }
 
 pub view Scene() {
   live rounds = referee.seen.rounds
-  live last_closeness = @rounds.last().map(round => closeness(round))
+  live last_closeness = referee.seen.last().map(round => closeness(round))
   live description = if @last_closeness is some(percent) {
     "{referee.seen.partner.title} across the table, with a smile of {percent}%"
   } else {
@@ -26,13 +26,13 @@ pub view Scene() {
         />
       </g>
       <Table round_count={@rounds.size}/>
-      if not referee.seen.is_over() { <Envelope key={@rounds.size}/> }
+      if referee.seen.stage == :talking { <Envelope key={@rounds.size}/> }
       if referee.seen.is_matched() { <Hearts/> }
     </svg>
     if tonight.countdown is some(count) {
       <p class="bubble yours" aria-hidden="true" key={count}>"{count}…"</p>
       <p class="bubble theirs" aria-hidden="true" key={count}>"{count}…"</p>
-    } else if @rounds.last() is some(last) {
+    } else if referee.seen.last() is some(last) {
       <p class="bubble yours"><Spoken speaker="You" word={last.yours}/></p>
       <p class="bubble theirs"><Spoken speaker={referee.seen.partner.title} word={last.theirs}/></p>
     }

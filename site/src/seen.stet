@@ -1,30 +1,73 @@
 // What a player may know. Any code that holds an Evening can work out its sealed word, so the
 // views are given this in its place.
-import ./evening { Evening }
+import ./courses { Course, Plan, coming_course, last_words, rounds_in }
+import ./evening { Evening, Stage }
 import ./partners { Partner }
 import ./rounds { Round }
+import ./tags { Tag }
 import ./words { Word }
 
-// `finished` is none for as long as the evening lasts. After that it has nothing left to hide.
-pub data Seen { partner: Partner, rounds: List<Round>, finished: Evening? }
+pub data Seen {
+  partner: Partner,
+  plan: Plan,
+  stage: Stage,
+  rounds: List<Round>,
+  has_waiter: Bool,
+  guess: List<Tag>,
+  // This is none for as long as the evening lasts. After that it has nothing left to hide.
+  finished: Evening?,
+}
 
 pub fn Seen.of(partner: Partner, evening: Evening) -> Seen {
   claim result.partner == partner and result.rounds == evening.rounds
+  claim result.plan == evening.plan and result.stage == evening.stage
+  claim result.has_waiter == evening.has_waiter and result.guess == evening.guess
   claim if evening.is_over() { result.finished == evening } else { result.finished is none }
-  claim result.is_over() == evening.is_over() and result.is_matched() == evening.is_matched()
+  claim result.is_over() == evening.is_over()
 
-  Seen { partner, rounds: evening.rounds, finished: if evening.is_over() { evening } else { none } }
+  Seen {
+    partner,
+    plan: evening.plan,
+    stage: evening.stage,
+    rounds: evening.rounds,
+    has_waiter: evening.has_waiter,
+    guess: evening.guess,
+    finished: if evening.is_over() { evening } else { none },
+  }
 }
 
 pub fn Seen.is_over(self) -> Bool { @finished is not none }
 
-pub fn Seen.is_matched(self) -> Bool { @finished is some(evening) and evening.is_matched() }
+// The course that's on the table. There's none at drinks, or once it's time to guess.
+pub fn Seen.course(self) -> Course? {
+  match @stage {
+    :talking => coming_course(@plan, @rounds)
+    :napkin => try @rounds.last()?.course
+    :guessing | :over => none
+  }
+}
+
+pub fn Seen.course_rounds(self) -> List<Round> { rounds_in(@course(), @rounds) }
+
+// The round that's still in the air. Clearing a course away clears that too.
+pub fn Seen.last(self) -> Round? { last_words(@course(), @rounds) }
+
+pub fn Seen.is_matched(self) -> Bool { @last() is some(last) and last.is_match() }
+
+// The same words have been said, and the player has taken the same steps.
+spec fn have_gone_alike(one: Evening, other: Evening) -> Bool {
+  one.menu == other.menu
+    and one.rounds == other.rounds
+    and one.plan == other.plan
+    and one.stage == other.stage
+    and one.has_waiter == other.has_waiter
+    and one.guess == other.guess
+}
 
 // Two dates who have said the same words can't be told apart while their evenings last, whatever
 // their enthusiasms and sealed words. There's a claim here for each thing that `referee` tells.
 pub proof fn gives_nothing_away(partner: Partner, one: Evening, other: Evening, word: Word) {
-  require not one.is_over() and not other.is_over()
-  require one.menu == other.menu and one.rounds == other.rounds
+  require have_gone_alike(one, other) and not one.is_over()
 
   claim Seen.of(partner, one) == Seen.of(partner, other)
   claim one.refusal_of(word) == other.refusal_of(word)

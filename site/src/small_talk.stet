@@ -1,8 +1,8 @@
 // What the date says between rounds. It's only ever about words that have been said aloud, so it
 // can't give away the sealed word or an enthusiasm.
 import ./closeness { closeness, shared_tags, warmth }
-import ./partners { Partner }
 import ./rounds { Round }
+import ./seen { Seen }
 import ./tags { Tag }
 
 // Joins the first three tags, as in "cafe, waking and gold".
@@ -45,13 +45,18 @@ fn reaction(round: Round, turn: Int) -> Text {
   lines[turn % lines.size]
 }
 
-pub fn remark(partner: Partner, rounds: [Round], is_over: Bool) -> Text {
-  last = rounds.last() else return partner.greeting
-  if is_over and not last.is_match() {
+pub fn remark(seen: Seen) -> Text {
+  last = seen.last() else return match seen.course() {
+    some(:main) => "Here's the main. I don't eat, but I love a good plate. Shall we start afresh?"
+    some(:dessert) => "Dessert already? One more try, then. I've been paying attention, you know."
+    else => seen.partner.greeting
+  }
+
+  if seen.stage != :talking and not last.is_match() {
     return "We never quite said it, but I liked the way there. Here, I drew it for you."
   }
 
-  reaction(last, rounds.size - 1)
+  reaction(last, seen.rounds.size - 1)
 }
 
 expect spoken_list([:cafe]) == "cafe"

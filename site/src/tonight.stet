@@ -79,15 +79,22 @@ pub action speak() {
 pub action ask_to_leave() {
   skip if running
 
-  is_sure = await dialog.confirm(
-    "Call it a night?",
-    detail: "You'll get the napkin and the bill, but no match.",
-    accept: "Get the bill",
-    decline: "Stay",
-  )
+  (detail, accept) = match referee.seen.plan {
+    :drinks => ("You'll get the napkin and the bill, but no match.", "Get the bill")
+    :dinner =>
+      ("Finished courses keep their hearts, and you still get to guess.", "Go to the guess")
+  }
+
+  is_sure =
+    await dialog.confirm("Call it a night?", detail: detail, accept: accept, decline: "Stay")
   if not is_sure { return }
   referee.leave()
   Window.focus("turn")
+}
+
+pub fn move_on() {
+  referee.move_on()
+  Window.scroll_into_view("scene")
 }
 
 pub fn meet_someone_new() {

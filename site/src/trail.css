@@ -1,3 +1,16 @@
+.trails {
+  display: grid;
+  gap: 0.4rem;
+}
+
+h3 {
+  margin: 0;
+  color: #d3b9b6;
+  font-size: 1rem;
+  font-style: italic;
+  font-weight: 500;
+}
+
 .trail {
   display: flex;
   flex-wrap: wrap;

@@ -1,6 +1,7 @@
 // Steps that the page tests share.
 import json
 import test_tabs { BrowserTab, open_tab, wait }
+import ./helpers { dinner_after }
 import ./saved { Saved }
 
 pub fn resume(saved: Saved) -> BrowserTab {
@@ -13,6 +14,11 @@ pub fn resume(saved: Saved) -> BrowserTab {
 // Dot loves the cafe, waking, black and being busy, and so opens with COFFEE.
 pub fn meet_dot(take said: List<Text> = [], is_over: Bool = false) -> BrowserTab {
   resume(Saved { partner: :dot, enthusiasms: [:cafe, :waking, :black, :busy], said, is_over })
+}
+
+// Dinner with Dot, just after the last of these words.
+pub fn dine(said: [Text], waiter_at: List<Int> = []) -> BrowserTab {
+  resume(Saved.of(:dot, dinner_after(said, waiter_at: waiter_at)))
 }
 
 pub fn say(tab: BrowserTab, text: Str) {

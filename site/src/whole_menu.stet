@@ -7,7 +7,7 @@ import ./rounds { Round }
 import ./tags { Kind, Tag, tags_of }
 import ./words { Word }
 
-pub view WholeMenu(rounds: [Round], on.pick: Word, on.close) {
+pub view WholeMenu(rounds: [Round], last: Round?, on.pick: Word, on.close) {
   var chosen = List<Tag>()
 
   live words = tagged(all_words, rounds, @chosen)
@@ -26,12 +26,7 @@ pub view WholeMenu(rounds: [Round], on.pick: Word, on.close) {
         }
       </div>
       <div>
-        <WordButtons
-          words={@words}
-          last={copy rounds.last()}
-          picked={none}
-          on.pick={on.pick(value)}
-        />
+        <WordButtons words={@words} last={last} picked={none} on.pick={on.pick(value)}/>
       </div>
     </div>
   </dialog.Dialog>

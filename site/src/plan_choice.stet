@@ -1,0 +1,29 @@
+// The choice between drinks and dinner, which is open until the first word.
+import ./courses { Plan }
+import ./referee
+import ./tonight
+
+table pitch(plan: Plan) -> Str {
+  :drinks => "No score, no hurry"
+  :dinner => "Three courses, for hearts"
+}
+
+pub view PlanChoice() {
+  <div class="plans" role="group" aria-label="The evening">
+    for plan in Plan.all {
+      <div>
+        <button
+          type="button"
+          class="plain"
+          aria-pressed={plan == referee.seen.plan}
+          aria-describedby="about-{plan.name}"
+          disabled={tonight.countdown is not none}
+          on.click={referee.switch_to(plan)}
+        >
+          {plan.title}
+        </button>
+        <small id="about-{plan.name}">{pitch(plan)}</small>
+      </div>
+    }
+  </div>
+}
