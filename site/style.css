@@ -34,6 +34,15 @@ h3 {
   color: light-dark(#b0234a, #ffa3b8);
 }
 
+/* A number of hearts. */
+.hearts::after {
+  margin-inline-start: 0.2em;
+  color: light-dark(#c92f57, #ff7d9c);
+  font-family: var(--font-sans);
+  font-size: 0.85em;
+  content: "♥\FE0E";
+}
+
 @media (prefers-reduced-motion: reduce) {
   * {
     animation: none !important;

@@ -15,6 +15,7 @@ import ./trail { Trail }
 claim never uses Evening.new except [referee.saved_evening, referee.meet_someone_new]
 claim never uses Evening.say except [referee.saved_evening, referee.say]
 claim never uses Evening.switch_to except [referee.switch_to]
+claim never uses Evening.ask_waiter except [referee.saved_evening, referee.ask_waiter]
 claim never uses Evening.move_on except [referee.saved_evening, referee.move_on]
 claim never uses Evening.leave except [referee.saved_evening, referee.leave]
 

@@ -1,14 +1,17 @@
 // Dinner on the page, from the choice to dessert's napkin.
 import test_tabs { BrowserTab, css, open_tab, wait }
-import ./helpers { three_courses }
-import ./visits { dine, meet_dot, resume, say }
-import ./saved { Saved }
+import ./helpers { slow_starter, three_courses }
+import ./visits { dine, meet_dot, say }
 
 with test_tabs
 
 fn chosen(tab: BrowserTab) -> List<Text> { tab.texts(css(".plans [aria-pressed=true]")) }
 
 fn offered(tab: BrowserTab) -> List<Text> { tab.texts(css(".offered .name")) }
+
+fn score(tab: BrowserTab) -> Text { tab.texts(css(".scoreboard dt, .scoreboard dd")).join(" ") }
+
+const ask = "Ask the waiter (2 hearts)"
 
 test "a new tab is drinks, and the choice is open until the first word" {
   expect chosen(open_tab("/")) == ["Drinks"]
@@ -26,7 +29,8 @@ test "a new tab is drinks, and the choice is open until the first word" {
   expect tab.is_disabled("Drinks")
   wait(1500ms)
   expect chosen(tab) == [] and tab.texts(css(".trail .theirs")) == ["COFFEE"]
-  expect tab.texts(css(".eyebrow")) == ["Starter · Round 2"]
+  expect tab.texts(css(".eyebrow")) == ["Starter · Round 2"] and offered(tab) == []
+  expect score(tab) == "Rounds left 5 A match earns 9 Hearts so far 0"
 }
 
 test "a match at dinner brings the course's napkin, and nothing that ends the evening" {
@@ -34,6 +38,7 @@ test "a match at dinner brings the course's napkin, and nothing that ends the ev
   say(tab, "pancake")
   for _ in 0..2 {
     expect tab.count(css("#napkin-starter .stop")) == 2 and tab.count(css(".rising")) == 12
+    expect score(tab) == "The starter earns 9 Hearts so far 9"
     expect tab.count(css("#bill, .confession, .envelope")) == 0
     expect not tab.is_visible("Another date") and tab.is_visible("Call it a night")
     tab.reload()
@@ -53,7 +58,8 @@ test "the main starts afresh, but the starter's words stay said" {
     expect tab.texts(css(".complaint")) == ["{name} has already been said. Think of something new."]
   }
 
-  expect tab.texts(css(".eyebrow")) == ["Main · Round 1"]
+  expect tab.texts(css(".eyebrow")) == ["Main · Round 1"] and not tab.is_visible(ask)
+  expect score(tab) == "Rounds left 6 A match earns 10 Hearts so far 9"
   expect tab.count(css(".last-words, .bubble, .closeness, .dots, .plans")) == 0
   expect tab.count(css(".envelope")) == 1 and offered(tab).size == 12
   tab.click("See the whole menu")
@@ -66,11 +72,12 @@ test "the main starts afresh, but the starter's words stay said" {
 }
 
 test "the sixth miss ends a course, whose napkin has its own rounds alone" {
-  tab = dine(three_courses[..10])
+  tab = dine(three_courses[..10], waiter_at: [3])
   say(tab, "sheep")
   expect tab.name_of(css("#napkin-dessert"))
     == "A napkin sketch of both trails: cat and chef, then dog and mouse, then horse and hedgehog, "
       + "then cow and rabbit, then pig and panda, then sheep and goat"
+  expect score(tab) == "The dessert earns 0 Hearts so far 15"
   expect tab.is_visible("On to the guess") and tab.count(css(".rising")) == 0
 }
 
@@ -85,4 +92,63 @@ test "an evening that was saved before there was dinner comes back as drinks" {
   expect tab.texts(css(".eyebrow")) == ["Round 2"]
   say(tab, "pancake")
   expect tab.count(css("#napkin")) == 1 and tab.count(css(".receipt")) == 2
+}
+
+test "the waiter's ideas are paid for once, outlast a reload, and go with the round" {
+  tab = dine(["beach", "pancake", "moon"])
+  tab.type("Your word", "owl")
+  tab.double_click(ask)
+  expect tab.value("Your word") == "owl"
+  for _ in 0..2 {
+    expect offered(tab).join(", ")
+      == "airplane, candle, cloud, comet, computer, dove, lightning, poem, rain, satellite, "
+        + "skyscraper, sunrise"
+    expect score(tab) == "Rounds left 5 A match earns 7 Hearts so far 9" and not tab.is_visible(ask)
+    tab.reload()
+  }
+
+  say(tab, "owl")
+  expect offered(tab) == [] and tab.is_visible(ask)
+  expect score(tab) == "Rounds left 4 A match earns 6 Hearts so far 9"
+  say(tab, "chess")
+  expect score(tab) == "The main earns 6 Hearts so far 15"
+}
+
+test "browsing is free, and is no way round the waiter" {
+  tab = dine(["beach"])
+  tab.click("seaside")
+  tab.click("drinking")
+  expect offered(tab) == ["cocktail", "coconut"]
+  tab.click("Back to ideas")
+  expect offered(tab) == []
+  tab.click("See the whole menu")
+  tab.click("coconut")
+  expect score(tab) == "Rounds left 5 A match earns 9 Hearts so far 0"
+  tab.click("Say it")
+  expect tab.is_disabled(ask)
+}
+
+test "a slow starter earns 5, or 1 with the waiter in every round, and the main starts at 10" {
+  (asks, earned) = each((false, 5), (true, 1))
+  tab = dine(["beach"])
+  for name in slow_starter[1..] {
+    if asks { tab.click(ask) }
+    say(tab, name)
+  }
+
+  expect score(tab) == "The starter earns {earned} Hearts so far {earned}"
+  tab.click("On to the main")
+  say(tab, "newspaper")
+  expect score(tab) == "The main earns 10 Hearts so far {earned + 10}"
+}
+
+test "drinks goes on past a sixth miss, with free ideas and no hearts" {
+  tab = meet_dot(said: slow_starter[..5])
+  say(tab, "crown")
+  expect tab.texts(css(".trail .theirs")).last() == "BELL"
+  expect tab.texts(css(".eyebrow")) == ["Round 7"] and offered(tab).size == 12
+  expect score(tab) == "" and not tab.is_visible(ask)
+  tab.click("Call it a night")
+  tab.click("Get the bill")
+  expect tab.count(css("#napkin .stop")) == 6 and tab.count(css(".receipt")) == 6
 }

@@ -3,6 +3,7 @@ import browser
 import ./courses { Course, course_after }
 import ./napkin { Napkin }
 import ./referee
+import ./scoreboard { CourseResult }
 import ./tonight
 
 pub view Farewell() {
@@ -20,6 +21,7 @@ pub view CourseEnd(course: Course) {
   live id: HtmlName = "napkin-{course.name}"
 
   <section aria-label="The napkin">
+    <CourseResult course={course}/>
     <Napkin id={@id} rounds={referee.seen.course_rounds()} name={referee.seen.partner.title}/>
     <div class="row">
       <button class="primary" on.click={tonight.move_on()}>{onward(course_after(course))}</button>

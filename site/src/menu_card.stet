@@ -7,8 +7,10 @@ import ./pickers { TagButtons, WordButtons }
 import ./plan_choice { PlanChoice }
 import ./referee
 import ./rounds { Round }
+import ./scoreboard { Scoreboard }
 import ./tags { Tag }
 import ./tonight
+import ./waiter { Waiter }
 import ./whole_menu { WholeMenu }
 import ./word_form { WordForm }
 import ./words { Word }
@@ -47,6 +49,7 @@ pub view MenuCard() {
       if @course is some(course) { "{course.title} · " }
       "Round {referee.seen.course_rounds().size + 1}"
     </p>
+    if @course is some(course) { <Scoreboard course={course}/> }
     if @last is some(last) {
       <LastWords last={last} chosen={edit @chosen_tags}/>
     } else if @rounds.is_empty() {
@@ -66,12 +69,16 @@ pub view MenuCard() {
       <button class="link" on.click={@is_browsing = true}>"See the whole menu"</button>
     </header>
     <div class="offered">
-      <WordButtons
-        words={@offered}
-        last={@last}
-        picked={tonight.drafted_word}
-        on.pick={pick(value)}
-      />
+      if @chosen_tags.is_empty() and not referee.seen.shows_ideas() {
+        <Waiter/>
+      } else {
+        <WordButtons
+          words={@offered}
+          last={@last}
+          picked={tonight.drafted_word}
+          on.pick={pick(value)}
+        />
+      }
     </div>
     if @is_browsing {
       <WholeMenu

@@ -73,6 +73,13 @@ pub fn say(word: Word) {
   @evening.say(word)
 }
 
+pub fn ask_waiter() {
+  claim identical(@evening, old @evening) or (@evening.has_waiter and not old @evening.has_waiter)
+  claim keeps_its_word(old @evening, @evening)
+
+  @evening.ask_waiter()
+}
+
 pub fn move_on() {
   claim keeps_its_word(old @evening, @evening)
 

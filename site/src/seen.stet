@@ -1,6 +1,6 @@
 // What a player may know. Any code that holds an Evening can work out its sealed word, so the
 // views are given this in its place.
-import ./courses { Course, Plan, coming_course, last_words, rounds_in }
+import ./courses { Course, Plan, coming_course, ideas_have_a_price, last_words, rounds_in }
 import ./evening { Evening, Stage }
 import ./partners { Partner }
 import ./rounds { Round }
@@ -53,6 +53,8 @@ pub fn Seen.course_rounds(self) -> List<Round> { rounds_in(@course(), @rounds) }
 pub fn Seen.last(self) -> Round? { last_words(@course(), @rounds) }
 
 pub fn Seen.is_matched(self) -> Bool { @last() is some(last) and last.is_match() }
+
+pub fn Seen.shows_ideas(self) -> Bool { @has_waiter or not ideas_have_a_price(@plan, @rounds) }
 
 // The same words have been said, and the player has taken the same steps.
 spec fn have_gone_alike(one: Evening, other: Evening) -> Bool {
