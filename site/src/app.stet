@@ -2,6 +2,7 @@ import widgets/dialog
 import ./bill { Bill }
 import ./evening { Evening }
 import ./farewell { CourseEnd, Farewell }
+import ./guess_card { GuessCard }
 import ./help { Help }
 import ./menu_card { MenuCard }
 import ./reaction { Reaction }
@@ -18,6 +19,8 @@ claim never uses Evening.switch_to except [referee.switch_to]
 claim never uses Evening.ask_waiter except [referee.saved_evening, referee.ask_waiter]
 claim never uses Evening.move_on except [referee.saved_evening, referee.move_on]
 claim never uses Evening.leave except [referee.saved_evening, referee.leave]
+claim never uses Evening.change_guess except [referee.saved_evening, referee.pick]
+claim never uses Evening.hand_in except [referee.saved_evening, referee.hand_in]
 
 // The saved evening is read only as the page starts, or when it's been changed from outside.
 claim never uses referee.saved_evening except [referee.evening, referee.catch_up]
@@ -39,11 +42,11 @@ view Page() {
         match referee.seen.stage {
           :talking => <MenuCard/>
           :napkin => if referee.seen.course() is some(course) { <CourseEnd course={course}/> }
-          :guessing => <p>"Dinner is over."</p>
+          :guessing => <GuessCard/>
           :over => <Farewell/>
         }
       </div>
-      <Trail rounds={referee.seen.rounds}/>
+      if referee.seen.stage != :guessing { <Trail rounds={referee.seen.rounds}/> }
     </main>
     if referee.seen.finished is some(evening) {
       <Bill evening={evening} name={referee.seen.partner.title}/>

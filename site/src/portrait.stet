@@ -4,7 +4,7 @@ import ./partners { Partner }
 
 pub const heart = "M0 9C-16 -2 -10 -14 0 -6C10 -14 16 -2 0 9Z"
 
-// `closeness` is the last round's, and is none before the first.
+// `closeness` is that of the last round or the guess, and is none while there's nothing to answer.
 pub view Portrait(partner: Partner, closeness: Percent?, is_counting: Bool) {
   <g class="portrait {partner.name}">
     <path class="outfit" d="M-112 230C-112 130 -80 108 0 108C80 108 112 130 112 230Z"/>

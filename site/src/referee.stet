@@ -4,9 +4,11 @@ import storage
 import ./collection { all_words }
 import ./courses { Plan }
 import ./evening { Evening, Refusal, keeps_its_word }
+import ./guessing { with_pick }
 import ./partners { random_enthusiasms, random_partner }
 import ./saved { Saved }
 import ./seen { Seen }
+import ./tags { Tag }
 import ./words { Word }
 
 // Each tab has a date of its own, so two tabs can't talk over each other.
@@ -92,6 +94,23 @@ pub fn leave() {
   claim keeps_its_word(old @evening, @evening)
 
   @evening.leave()
+}
+
+pub fn pick(tag: Tag) {
+  claim @evening.stage == old @evening.stage and keeps_its_word(old @evening, @evening)
+  claim if @evening.stage == :guessing {
+    @evening.guess == with_pick(old @evening.guess, tag)
+  } else {
+    @evening == old @evening
+  }
+
+  @evening.change_guess(with_pick(@evening.guess, tag))
+}
+
+pub fn hand_in() {
+  claim @evening.guess == old @evening.guess and keeps_its_word(old @evening, @evening)
+
+  @evening.hand_in()
 }
 
 pub fn meet_someone_new() {

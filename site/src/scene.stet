@@ -1,15 +1,23 @@
 // The view across the table.
-import ./closeness { closeness }
+import ./closeness { Percent, closeness }
 import ./portrait { Portrait, heart }
 import ./referee
 import ./scenery { Backdrop, Table }
+import ./tags { Kind }
 import ./tonight
 import ./words { Word }
 
 pub view Scene() {
   live rounds = referee.seen.rounds
-  live last_closeness = referee.seen.last().map(round => closeness(round))
-  live description = if @last_closeness is some(percent) {
+
+  // The face answers the guess if there's been one, and otherwise the last round.
+  live pleasure: Percent? = if referee.seen.right_count() is some(count) {
+    100 * count / Kind.all.size
+  } else {
+    referee.seen.last().map(round => closeness(round))
+  }
+
+  live description = if @pleasure is some(percent) {
     "{referee.seen.partner.title} across the table, with a smile of {percent}%"
   } else {
     "{referee.seen.partner.title} across the table, looking nervous"
@@ -21,13 +29,13 @@ pub view Scene() {
       <g transform="translate(320 164)">
         <Portrait
           partner={referee.seen.partner}
-          closeness={@last_closeness}
+          closeness={@pleasure}
           is_counting={tonight.countdown is not none}
         />
       </g>
       <Table round_count={@rounds.size}/>
       if referee.seen.stage == :talking { <Envelope key={@rounds.size}/> }
-      if referee.seen.is_matched() { <Hearts/> }
+      if @pleasure == 100 { <Hearts/> }
     </svg>
     if tonight.countdown is some(count) {
       <p class="bubble yours" aria-hidden="true" key={count}>"{count}…"</p>

@@ -2,6 +2,7 @@
 // views are given this in its place.
 import ./courses { Course, Plan, coming_course, ideas_have_a_price, last_words, rounds_in }
 import ./evening { Evening, Stage }
+import ./guessing { count_right }
 import ./partners { Partner }
 import ./rounds { Round }
 import ./tags { Tag }
@@ -52,9 +53,13 @@ pub fn Seen.course_rounds(self) -> List<Round> { rounds_in(@course(), @rounds) }
 // The round that's still in the air. Clearing a course away clears that too.
 pub fn Seen.last(self) -> Round? { last_words(@course(), @rounds) }
 
-pub fn Seen.is_matched(self) -> Bool { @last() is some(last) and last.is_match() }
-
 pub fn Seen.shows_ideas(self) -> Bool { @has_waiter or not ideas_have_a_price(@plan, @rounds) }
+
+// How many of the guesses were right, once they're in.
+pub fn Seen.right_count(self) -> Size? {
+  evening = try @finished
+  if evening.plan == :dinner { count_right(evening.guess, evening.enthusiasms) } else { none }
+}
 
 // The same words have been said, and the player has taken the same steps.
 spec fn have_gone_alike(one: Evening, other: Evening) -> Bool {

@@ -1,5 +1,5 @@
-// What the date says between rounds. It's only ever about words that have been said aloud, so it
-// can't give away the sealed word or an enthusiasm.
+// What the date says between rounds. Until a guess is in, it's only ever about words that have been
+// said aloud, so it can't give away the sealed word or an enthusiasm.
 import ./closeness { closeness, shared_tags, warmth }
 import ./rounds { Round }
 import ./seen { Seen }
@@ -45,7 +45,20 @@ fn reaction(round: Round, turn: Int) -> Text {
   lines[turn % lines.size]
 }
 
+table verdict(right_count: Size) -> Str {
+  0    => "Not one! Well. I've always wanted to be mysterious."
+  1    => "One out of four. It's a start. I'll drop bigger hints next time."
+  2    => "Two out of four! You were half listening, and it was the good half."
+  3    => "Three out of four! Nobody's read me that closely since the factory."
+  else => "All four! You noticed everything. I don't think I have any files left to hide."
+}
+
 pub fn remark(seen: Seen) -> Text {
+  if seen.right_count() is some(count) { return verdict(count) }
+  if seen.stage == :guessing {
+    return "Before the bill comes… were you listening? Tell me what I love."
+  }
+
   last = seen.last() else return match seen.course() {
     some(:main) => "Here's the main. I don't eat, but I love a good plate. Shall we start afresh?"
     some(:dessert) => "Dessert already? One more try, then. I've been paying attention, you know."

@@ -97,6 +97,11 @@ pub fn move_on() {
   Window.scroll_into_view("scene")
 }
 
+pub fn hand_in() {
+  referee.hand_in()
+  if referee.seen.is_over() { Window.scroll_into_view("scene") }
+}
+
 pub fn meet_someone_new() {
   referee.meet_someone_new()
   set_draft("")

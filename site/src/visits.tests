@@ -3,6 +3,7 @@ import json
 import test_tabs { BrowserTab, open_tab, wait }
 import ./helpers { dinner_after }
 import ./saved { Saved }
+import ./tags { Tag }
 
 pub fn resume(saved: Saved) -> BrowserTab {
   tab = open_tab("/")
@@ -33,4 +34,16 @@ pub const long_evening = Saved {
   partner: :pearl,
   enthusiasms: [:cafe, :waking, :black, :busy],
   said: ["newspaper", "ghost", "bat", "spider", "shark", "cave", "clown"],
+}
+
+// Chooses a tag for each of these, and hands them in.
+pub fn guess(tab: BrowserTab, tags: [Tag]) {
+  for tag in tags { tab.type(tag.kind.name, tag.name) }
+
+  tab.click("Hand in my guess")
+}
+
+pub fn leave_dinner(tab: BrowserTab) {
+  tab.click("Call it a night")
+  tab.click("Go to the guess")
 }

@@ -1,0 +1,76 @@
+// The card on which the player works out what their date loves.
+import ./courses { Course, rounds_in }
+import ./guessing { of_kind, still_to_guess }
+import ./hearts { guess_hearts, hearts_so_far }
+import ./presses { is_first_press }
+import ./referee
+import ./rounds { Round }
+import ./tags { Kind, Tag, tags_of }
+import ./tonight
+
+pub view GuessCard() {
+  var has_tried = false
+
+  live guess = referee.seen.guess
+  live name = referee.seen.partner.title
+
+  <section class="guess-card light" aria-label="The guess">
+    <h2>"What does {@name} love?"</h2>
+    <p class="intro">
+      "You have {hearts_so_far(referee.seen.rounds).with_noun("heart", "hearts")} so far, and each "
+      "right guess earns {guess_hearts}. Here are the tags of {@name}'s words. A course's first word "
+      "is the best clue."
+    </p>
+    for course in Course.all {
+      rounds = rounds_in(course, referee.seen.rounds)
+      if rounds.is_empty() { continue }
+      <h3>{course.title}</h3>
+      <ol class="clues">
+        for at, round in rounds key at { <Clue round={round} guess={@guess}/> }
+      </ol>
+    }
+    <div class="answers">
+      for kind in Kind.all {
+        <label>
+          <span>{kind.name}</span>
+          <select
+            value={of_kind(@guess, kind)}
+            on.change={if value is some(tag) { referee.pick(tag) }}
+          >
+            <option value="" disabled>"Choose…"</option>
+            for tag in tags_of(kind).sorted_by(tag => tag.name) {
+              <option value={tag.name}>{tag.name}</option>
+            }
+          </select>
+        </label>
+      }
+      if @has_tried and still_to_guess(@guess) is some(kind) {
+        <p class="complaint" role="alert">"Choose a {kind.name} first."</p>
+      }
+      <button
+        class="primary"
+        on.click={
+          if not is_first_press(event) { return }
+          @has_tried = true
+          tonight.hand_in()
+        }
+      >
+        "Hand in my guess"
+      </button>
+    </div>
+  </section>
+}
+
+view Clue(round: Round, guess: [Tag]) {
+  <li>
+    <p class="said">
+      <span class="yours">{round.yours.shouted()}</span>
+      <b class="theirs">{round.theirs.shouted()}</b>
+    </p>
+    <p class="clue-tags">
+      for tag in round.theirs.tags {
+        <span class.guessed={guess.has(tag)}>{tag.name}</span> " "
+      }
+    </p>
+  </li>
+}
