@@ -43,7 +43,7 @@ view Page() {
           :talking => <MenuCard/>
           :napkin => if referee.seen.course() is some(course) { <CourseEnd course={course}/> }
           :guessing => <GuessCard/>
-          :over => <Farewell/>
+          :over => if referee.seen.finished is some(evening) { <Farewell evening={evening}/> }
         }
       </div>
       if referee.seen.stage != :guessing { <Trail rounds={referee.seen.rounds}/> }

@@ -121,3 +121,45 @@ summary {
   text-transform: uppercase;
   rotate: -5deg;
 }
+
+.course-title {
+  display: flex;
+  align-items: center;
+  gap: 1rem;
+  margin: 2.5rem 0 1.25rem;
+  font-style: italic;
+  font-weight: 500;
+}
+
+.course-title::before,
+.course-title::after {
+  flex: 1;
+  border-top: 1px solid rgb(255 255 255 / 0.12);
+  content: "";
+}
+
+/* A course's napkin is beside its receipts, or above them if there's no room. */
+.course {
+  display: grid;
+  grid-template-columns: 21.5rem minmax(0, 1fr);
+  align-items: start;
+  gap: 1.5rem;
+}
+
+.course .receipts {
+  grid-template-columns: repeat(auto-fill, minmax(min(100%, 19rem), 1fr));
+  margin: 0;
+}
+
+.keepsake {
+  display: grid;
+  justify-items: center;
+  gap: 0.9rem;
+}
+
+@media (width < 54rem) {
+  .course {
+    grid-template-columns: minmax(0, 24rem);
+    justify-content: center;
+  }
+}

@@ -1,12 +1,17 @@
 // The bill, which has a receipt for each round, itemized by tag.
+import ./courses { Course, rounds_in }
 import ./evening { Evening }
 import ./explaining { Explanation, Tally, explain }
+import ./farewell { KeepNapkin }
+import ./napkin { Napkin }
 import ./rounds { Round }
 import ./scoring { Reason, Side }
 
 pub view Bill(evening: Evening, name: Str) {
   <section id="bill" aria-label="The bill">
-    <h2>"The bill, please"</h2>
+    <h2>
+      if evening.plan == :dinner { "Course by course" } else { "The bill, please" }
+    </h2>
     <p class="confession">
       "All evening, {name} was secretly fond of"
       for tag in evening.enthusiasms { " " <b>{tag.name}</b> }
@@ -14,12 +19,32 @@ pub view Bill(evening: Evening, name: Str) {
     <p class="method">
       "Each round, {name} scored every unsaid word by its tags, and sealed the highest."
     </p>
-    <ol class="receipts">
-      for at in 0..evening.rounds.size {
-        <Receipt number={at + 1} name={name} explanation={explain(evening, at)}/>
-      }
-    </ol>
+    if evening.plan == :drinks {
+      <Receipts evening={evening} course={none} name={name}/>
+    }
+    for course in Course.all {
+      rounds = rounds_in(course, evening.rounds)
+      if rounds.is_empty() { continue }
+      id: HtmlName = "napkin-{course.name}"
+      <h3 class="course-title">{course.title}</h3>
+      <div class="course course-{course.name}">
+        <div class="keepsake">
+          <Napkin id={id} rounds={rounds} name={name}/><KeepNapkin id={id}/>
+        </div>
+        <Receipts evening={evening} course={course} name={name}/>
+      </div>
+    }
   </section>
+}
+
+view Receipts(evening: Evening, course: Course?, name: Str) {
+  <ol class="receipts">
+    for at, round in evening.rounds key at {
+      if round.course != course { continue }
+      number = rounds_in(course, evening.rounds[..at]).size + 1
+      <Receipt number={number} name={name} explanation={explain(evening, at)}/>
+    }
+  </ol>
 }
 
 view Receipt(number: Int, name: Str, explanation: Explanation) {

@@ -1,17 +1,28 @@
-// What takes the menu card's place when drinks or a course is over.
+// What takes the menu card's place when the evening or a course is over.
 import browser
 import ./courses { Course, course_after }
+import ./dinner_bill { DinnerBill }
+import ./evening { Evening }
 import ./napkin { Napkin }
+import ./presses { is_first_press }
 import ./referee
 import ./scoreboard { CourseResult }
 import ./tonight
 
-pub view Farewell() {
-  <section aria-label="The napkin">
-    <Napkin rounds={referee.seen.rounds} name={referee.seen.partner.title}/>
+pub view Farewell(evening: Evening) {
+  live is_dinner = evening.plan == :dinner
+
+  <section aria-label={if @is_dinner { "The hearts" } else { "The napkin" }}>
+    if @is_dinner {
+      <DinnerBill evening={evening} name={referee.seen.partner.title}/>
+    } else {
+      <Napkin rounds={evening.rounds} name={referee.seen.partner.title}/>
+    }
     <div class="row">
-      <button class="primary" on.click={tonight.meet_someone_new()}>"Another date"</button>
-      <KeepNapkin id="napkin"/>
+      <button class="primary" on.click={if is_first_press(event) { tonight.meet_someone_new() }}>
+        "Another date"
+      </button>
+      if not @is_dinner { <KeepNapkin id="napkin"/> }
       <button on.click={Window.scroll_to("bill")}>"Why those words?"</button>
     </div>
   </section>

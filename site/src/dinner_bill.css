@@ -1,0 +1,81 @@
+/* The mask tears the bottom edge into teeth. */
+.dinner-bill {
+  padding: 1.1rem clamp(1rem, 3vw, 2rem) 1.6rem;
+  background: #fffdf8;
+  color: var(--ink);
+  font: 0.85rem / 1.5 ui-monospace, Menlo, Consolas, "Liberation Mono", monospace;
+  mask: conic-gradient(from -45deg at bottom, #0000, #000 1deg 89deg, #0000 90deg) 50% / 14px 100%;
+  animation: slide-in 0.6s ease-out;
+}
+
+h2,
+p,
+li {
+  margin: 0;
+}
+
+h2 {
+  font-size: 1.8rem;
+  font-style: italic;
+  font-weight: 500;
+  text-align: center;
+}
+
+.occasion {
+  margin-bottom: 0.6rem;
+  color: #6f5a60;
+  text-align: center;
+}
+
+ul,
+.grand-total {
+  margin: 0;
+  padding: 0.4rem 0;
+  border-top: 1px dashed #b9a9a0;
+  list-style: none;
+}
+
+li,
+.grand-total {
+  display: flex;
+  justify-content: space-between;
+  gap: 0.6rem;
+}
+
+/* The amounts line up with their subtotal, to the left of its heart. */
+li:not(.subtotal) {
+  margin: 0 -0.3rem;
+  padding: 0 1.25rem 0 0.3rem;
+  color: #6f5a60;
+}
+
+.subtotal {
+  font-size: 1rem;
+}
+
+.guesses span:not(:last-child) {
+  flex: 1;
+}
+
+.guesses b {
+  color: var(--ink);
+}
+
+.right {
+  background: #fff0c2;
+}
+
+.grand-total {
+  border-top: 3px double #b9a9a0;
+  font-size: 1.35rem;
+}
+
+@media (width < 30rem) {
+  .guesses span b {
+    display: block;
+  }
+}
+
+@keyframes slide-in {
+  from { translate: 0 2rem; opacity: 0 }
+}
