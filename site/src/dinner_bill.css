@@ -70,6 +70,24 @@ li:not(.subtotal) {
   font-size: 1.35rem;
 }
 
+.new-best {
+  width: fit-content;
+  margin: 0.2rem auto 0.6rem;
+  padding: 0.15rem 0.7rem;
+  border: 2px solid;
+  border-radius: 0.3rem;
+  color: var(--wine);
+  font-size: 1rem;
+  font-weight: 700;
+  text-transform: uppercase;
+  rotate: -5deg;
+}
+
+.best {
+  color: #6f5a60;
+  text-align: center;
+}
+
 @media (width < 30rem) {
   .guesses span b {
     display: block;

@@ -6,6 +6,7 @@ import ./hearts {
   Reckoning, guess_hearts, least_match_hearts, match_hearts, miss_price, most_hearts, reckon,
   total_hearts, waiter_price,
 }
+import ./referee
 import ./tags { Kind }
 
 pub view DinnerBill(evening: Evening, name: Str) {
@@ -32,6 +33,8 @@ pub view DinnerBill(evening: Evening, name: Str) {
       }
     </ul>
     <p class="grand-total"><b>"Total"</b><b class="hearts">"{@total} out of {most_hearts}"</b></p>
+    if referee.shows_new_best { <p class="new-best">"A new best"</p> }
+    if referee.best is some(best) { <p class="best hearts">"Your best: {best}"</p> }
   </div>
 }
 

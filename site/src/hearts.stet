@@ -72,3 +72,13 @@ pub fn total_hearts(evening: Evening) -> Int? {
   if evening.plan == :drinks or not evening.is_over() { return none }
   hearts_so_far(evening.rounds) + guess_hearts * count_right(evening.guess, evening.enthusiasms)
 }
+
+// Returns true if the total is a new best, which a tie isn't.
+pub fn raise_best(edit best: Int?, total: Int) -> Bool {
+  claim best == max(total, old best else total)
+  claim result == (best != old best)
+
+  if best is some(to_beat) and total <= to_beat { return false }
+  best = total
+  true
+}

@@ -34,3 +34,8 @@ small {
   color: #6f5a60;
   font-size: 0.8rem;
 }
+
+.best {
+  color: var(--ink);
+  white-space: nowrap;
+}

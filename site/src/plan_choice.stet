@@ -4,8 +4,8 @@ import ./referee
 import ./tonight
 
 table pitch(plan: Plan) -> Str {
-  :drinks => "No score, no hurry"
-  :dinner => "Three courses, for hearts"
+  :drinks => "No score, no hurry."
+  :dinner => "Three courses, scored."
 }
 
 pub view PlanChoice() {
@@ -22,7 +22,12 @@ pub view PlanChoice() {
         >
           {plan.title}
         </button>
-        <small id="about-{plan.name}">{pitch(plan)}</small>
+        <small id="about-{plan.name}">
+          {pitch(plan)}
+          if plan == :dinner and referee.best is some(best) {
+            " " <b class="best hearts">"Your best: {best}"</b>
+          }
+        </small>
       </div>
     }
   </div>

@@ -5,6 +5,7 @@ import ./collection { all_words }
 import ./courses { Plan }
 import ./evening { Evening, Refusal, keeps_its_word }
 import ./guessing { with_pick }
+import ./hearts { raise_best, total_hearts }
 import ./partners { random_enthusiasms, random_partner }
 import ./saved { Saved }
 import ./seen { Seen }
@@ -14,15 +15,23 @@ import ./words { Word }
 // Each tab has a date of its own, so two tabs can't talk over each other.
 live saved = storage.slot<Saved?>("evening", none, area: :tab, on.outside_change: catch_up())
 
+// The best dinner is the same for them all.
+live saved_best = storage.slot<Int?>("best", none)
+
 var partner = @saved.value?.partner else random_partner()
 var evening = saved_evening()
+var was_new_best = @saved.value?.was_new_best else false
 
 pub live seen = Seen.of(@partner, @evening)
+pub live best = @saved_best.value
+
+// Another tab may have beaten it since.
+pub live shows_new_best = @was_new_best and total_hearts(@evening) == @best
 
 task save {
-  restart on @partner, @evening
+  restart on @partner, @evening, @was_new_best
 
-  @saved.set(Saved.of(@partner, @evening))
+  @saved.set(Saved.of(@partner, @evening, was_new_best: @was_new_best))
 }
 
 // A sleeping page isn't always told of the saves that it missed.
@@ -30,6 +39,7 @@ task look_again {
   loop {
     await Window.wait_for(["visibilitychange"])
     @saved.read_again()
+    @saved_best.read_again()
   }
 }
 
@@ -46,6 +56,7 @@ fn catch_up() {
 
   @partner = @saved.value?.partner else return
   @evening = saved_evening()
+  @was_new_best = @saved.value?.was_new_best else false
 }
 
 fn new_evening(plan: Plan) -> Evening { Evening(all_words, random_enthusiasms(), plan: plan) }
@@ -110,7 +121,10 @@ pub fn pick(tag: Tag) {
 pub fn hand_in() {
   claim @evening.guess == old @evening.guess and keeps_its_word(old @evening, @evening)
 
+  if @evening.is_over() { return }
   @evening.hand_in()
+  total = total_hearts(@evening) else return
+  @was_new_best = @saved_best.change(it => raise_best(edit it, total))
 }
 
 pub fn meet_someone_new() {
@@ -127,5 +141,6 @@ pub fn meet_someone_new() {
 
   if not @evening.is_over() { return }
   @partner = @partner.next()
+  @was_new_best = false
   @evening = new_evening(@evening.plan)
 }

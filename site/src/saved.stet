@@ -19,6 +19,8 @@ pub data Saved {
   stage: Stage = :talking,
   waiter: List<Bool> = [],
   guess: List<Tag> = [],
+  // The total beat the browser's best when the guess was handed in.
+  was_new_best: Bool = false,
 }
 
 pub Saved is Json
@@ -38,7 +40,7 @@ spec fn is_record_of(saved: Saved, evening: Evening) -> Bool {
     and saved.guess == evening.guess
 }
 
-pub fn Saved.of(partner: Partner, evening: Evening) -> Saved {
+pub fn Saved.of(partner: Partner, evening: Evening, was_new_best: Bool = false) -> Saved {
   claim is_record_of(result, evening) and result.is_over == evening.is_over()
   claim result.partner == partner and result.heard is not none
 
@@ -52,6 +54,7 @@ pub fn Saved.of(partner: Partner, evening: Evening) -> Saved {
     stage: evening.stage,
     waiter: evening.rounds.map(round => round.had_waiter) + [evening.has_waiter],
     guess: evening.guess,
+    was_new_best,
   }
 }
 
