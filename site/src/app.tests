@@ -126,7 +126,15 @@ test "the help gives the scoring, and closes again" {
   tab = open_tab("/")
   tab.click("How to play")
   expect tab.has_text(css("dialog"), "4 for a place, 4 for a use, 3 for a mood and 2 for a color")
-  for phrase in ["counts 3 times.", "which earn 3 each.", "after that, up to 4."] {
+  for phrase in [
+    "counts 3 times.",
+    "which earn 3 each.",
+    "after that, up to 4.",
+    "hearts, out of 42,",
+    "or after 6 misses.",
+    "earns 10, less 1 for each miss in that course and 2 for each round with the waiter, but at least 1.",
+    "Each right one earns 3 hearts",
+  ] {
     expect tab.has_text(css("dialog"), phrase)
   }
 

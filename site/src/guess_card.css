@@ -1,6 +1,5 @@
 .guess-card {
-  --edge: clamp(1.1rem, 2.4vw, 1.75rem);
-  padding: var(--edge) var(--edge) 0.5rem;
+  padding: clamp(1.1rem, 2.4vw, 1.75rem);
   border-radius: 0.5rem;
   outline: 1px solid #d8bf98;
   outline-offset: -0.5rem;
@@ -78,13 +77,12 @@ li {
 /* These stay on the screen while a long dinner's clues scroll past. */
 .answers {
   position: sticky;
-  bottom: 0;
+  top: 0;
   display: grid;
   grid-template-columns: repeat(4, minmax(0, 1fr));
   gap: 0.5rem;
-  margin-top: 0.5rem;
-  padding: 0.6rem 0 0.9rem;
-  border-top: 1px solid #d8bf98;
+  padding: 0.6rem 0 0.75rem;
+  border-bottom: 1px solid #d8bf98;
   background: var(--paper);
 }
 

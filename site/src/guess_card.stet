@@ -18,17 +18,9 @@ pub view GuessCard() {
     <h2>"What does {@name} love?"</h2>
     <p class="intro">
       "You have {hearts_so_far(referee.seen.rounds).with_noun("heart", "hearts")} so far, and each "
-      "right guess earns {guess_hearts}. Here are the tags of {@name}'s words. A course's first word "
-      "is the best clue."
+      "right guess earns {guess_hearts}. The tags of {@name}'s words are below, and a course's "
+      "first word is the best clue."
     </p>
-    for course in Course.all {
-      rounds = rounds_in(course, referee.seen.rounds)
-      if rounds.is_empty() { continue }
-      <h3>{course.title}</h3>
-      <ol class="clues">
-        for at, round in rounds key at { <Clue round={round} guess={@guess}/> }
-      </ol>
-    }
     <div class="answers">
       for kind in Kind.all {
         <label>
@@ -58,6 +50,14 @@ pub view GuessCard() {
         "Hand in my guess"
       </button>
     </div>
+    for course in Course.all {
+      rounds = rounds_in(course, referee.seen.rounds)
+      if rounds.is_empty() { continue }
+      <h3>{course.title}</h3>
+      <ol class="clues">
+        for at, round in rounds key at { <Clue round={round} guess={@guess}/> }
+      </ol>
+    }
   </section>
 }
 

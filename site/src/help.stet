@@ -1,4 +1,8 @@
 import widgets/dialog
+import ./courses { most_misses }
+import ./hearts {
+  guess_hearts, least_match_hearts, match_hearts, miss_price, most_hearts, waiter_price,
+}
 import ./scoring { enthusiasm_points, most_hunch_points, strongest_link_factor }
 import ./tags { Kind }
 
@@ -11,6 +15,34 @@ pub view Help(on.close) {
       <li>"Then you both look for a word between those two. No word may be said again."</li>
       <li>"The smile shows how close you came. Say the same word, and you've won."</li>
     </ol>
+    <h3>"Drinks or dinner"</h3>
+    <p>
+      "Choose before your first word. Drinks goes on until you match, with free ideas and no score. "
+      "Dinner is played for hearts, out of {most_hearts}, and this browser keeps your best."
+    </p>
+    <ul>
+      <li>
+        <b>"Three courses. "</b>
+        "Each ends at a match, or after {most_misses} misses. The next starts with no last two words, "
+        "but your date goes on learning your tastes, and no word may come back."
+      </li>
+      <li>
+        <b>"The waiter. "</b>
+        "A course's first ideas are random and free. After that, ask the waiter to see a round's "
+        "ideas. Typing, tags and the whole menu are always free."
+      </li>
+      <li>
+        <b>"Hearts. "</b>
+        "A match earns {match_hearts}, less {miss_price} for each miss in that course and "
+        "{waiter_price} for each round with the waiter, but at least {least_match_hearts}. A course "
+        "with no match earns none."
+      </li>
+      <li>
+        <b>"The guess. "</b>
+        "After dessert, or when you call it a night, guess your date's four enthusiasms. Each right "
+        "one earns {guess_hearts} hearts, and then the bill comes."
+      </li>
+    </ul>
     <h3>"How your date thinks"</h3>
     <p>
       "Your date seals a word before you choose yours. It's the unsaid word whose tags earn the "

@@ -1,5 +1,6 @@
 // The view across the table.
 import ./closeness { Percent, closeness }
+import ./dishes { Dish }
 import ./portrait { Portrait, heart }
 import ./referee
 import ./scenery { Backdrop, Table }
@@ -34,6 +35,9 @@ pub view Scene() {
         />
       </g>
       <Table round_count={@rounds.size}/>
+      if referee.seen.course() is some(course) {
+        <g transform="translate(258 364)"><Dish course={course} key={course}/></g>
+      }
       if referee.seen.stage == :talking { <Envelope key={@rounds.size}/> }
       if @pleasure == 100 { <Hearts/> }
     </svg>

@@ -1,5 +1,6 @@
 import test_tabs { css, wait }
-import ./visits { meet_dot, say }
+import ./helpers { three_courses }
+import ./visits { dine, meet_dot, say }
 
 with test_tabs
 
@@ -45,4 +46,18 @@ test "the smile fades again after a worse round, and the bubbles have that round
 test "hearts rise for a match, and not for a player who leaves" {
   expect meet_dot(said: ["coffee"]).count(css(".rising")) == 12
   expect meet_dot(said: ["beach"], is_over: true).count(css(".rising")) == 0
+}
+
+test "each course is on the table until the next is called for, and drinks has no dish" {
+  expect meet_dot(said: ["beach"]).count(css(".dish")) == 0
+  for (count, onward, served, next) in [
+    (2, "On to the main", "starter", ".dish-main"),
+    (5, "On to dessert", "main", ".dish-dessert"),
+    (11, "On to the guess", "dessert", ".guess-card"),
+  ] {
+    tab = dine(three_courses[..count])
+    expect tab.count(css(".dish-{served}")) == 1
+    tab.click(onward)
+    expect tab.count(css(".dish-{served}")) == 0 and tab.count(css(next)) == 1
+  }
 }
