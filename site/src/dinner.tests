@@ -1,7 +1,8 @@
 // Dinner on the page, from the choice to dessert's napkin.
 import test_tabs { BrowserTab, css, open_tab, wait }
-import ./helpers { slow_starter, three_courses }
-import ./visits { dine, meet_dot, say }
+import ./collection { all_words }
+import ./helpers { dinner_after, slow_starter, three_courses }
+import ./visits { dine, guess, meet_dot, say }
 
 with test_tabs
 
@@ -151,4 +152,66 @@ test "drinks goes on past a sixth miss, with free ideas and no hearts" {
   tab.click("Call it a night")
   tab.click("Get the bill")
   expect tab.count(css("#napkin .stop")) == 6 and tab.count(css(".receipt")) == 6
+}
+
+test "a double click in the whole menu doesn't call the waiter who's behind it" {
+  set_time_limit(2m)
+  tab = dine(["beach"])
+  button = tab.bounding_box(ask)
+  tab.click("See the whole menu")
+  wait(1s)
+  name = tab.texts(css("dialog .name"))[..60].first_where(name => {
+    box = tab.bounding_box(name)
+    button.x < box.x + box.width / 2.0 < button.x + button.width
+      and button.y < box.y + box.height / 2.0 < button.y + button.height
+  }) else panic("one of the words should be over the waiter's button")
+
+  tab.double_click(name)
+  expect tab.value("Your word") == name and tab.is_visible(ask)
+}
+
+test "a double click hands in one guess, and leaves the bill on the table" {
+  tab = dine(three_courses, waiter_at: [3])
+  tab.double_click("On to the guess")
+  guess(tab, [:cafe, :waking, :white])
+  tab.type("mood", "cozy")
+  tab.double_click("Hand in my guess")
+  expect tab.texts(css(".grand-total .hearts, .new-best")) == ["21 out of 42", "A new best"]
+}
+
+// Every round is a miss, and the waiter is asked in all that he can be.
+fn longest_dinner() -> List<Text> {
+  var said = List<Text>()
+  for word in all_words.sorted_by(word => -word.name.size) {
+    var evening = dinner_after(said)
+    evening.move_on()
+    evening.say(word) catch _ { continue }
+    if not evening.is_matched() { said.push(word.name) }
+    if said.size == 18 { break }
+  }
+
+  said
+}
+
+test "every screen of the longest dinner fits a small phone" {
+  set_time_limit(2m)
+  said = longest_dinner()
+  tab = dine(said[..17], waiter_at: List.filled_by(17, at => at))
+  tab.resize(320, 640)
+  expect score(tab) == "Rounds left 1 A match earns 1 Hearts so far 0"
+  expect not tab.overflows_horizontally(css("html"))
+  say(tab, said[17])
+  expect not tab.overflows_horizontally(css("html"))
+  tab.click("On to the guess")
+  expect tab.count(css(".clues li")) == 18 and not tab.overflows_horizontally(css("html"))
+  guess(tab, [:fairground, :storytelling, :purple, :mysterious])
+  expect tab.count(css(".receipt")) == 18 and not tab.overflows_horizontally(css("html"))
+  expect not tab.overflows_horizontally(css(".dinner-bill"))
+  tab.click("Another date")
+  expect chosen(tab) == ["Dinner"] and not tab.overflows_horizontally(css("html"))
+}
+
+test "random clicking and typing never breaks dinner" {
+  set_time_limit(3m)
+  dine(three_courses[..each(1, 11)]).run_random_steps(60)
 }

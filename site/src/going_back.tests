@@ -2,6 +2,7 @@
 // played on in the same tab. The sleeper isn't told of what was saved meanwhile.
 import json
 import test_tabs { BrowserTab, css, wait }
+import ./helpers { dinner_after, three_courses, word }
 import ./saved { Saved }
 import ./visits { long_evening, meet_dot, resume, say }
 
@@ -75,4 +76,43 @@ test "the evening on the page isn't lost if the tab's storage is cleared" {
   tab.show()
   wait(10ms)
   expect tab.texts(css(".trail .yours")) == ["BEACH"]
+}
+
+// One dinner as it was saved at seven moments, from the choice to the bill.
+fn moments_of_dinner() -> List<Saved> {
+  var evening = dinner_after(three_courses[..3])
+  var moments = [dot_after([]), Saved.of(:dot, dinner_after(three_courses[..2]))].list()
+  moments.push(Saved.of(:dot, evening))
+  evening.ask_waiter()
+  moments.push(Saved.of(:dot, evening))
+  evening.say(word("owl"))
+  moments.push(Saved.of(:dot, evening))
+  evening.leave()
+  evening.change_guess([:cafe, :waking, :white, :cozy])
+  moments.push(Saved.of(:dot, evening))
+  evening.hand_in()
+  moments + [Saved.of(:dot, evening, was_new_best: true)]
+}
+
+test "going back undoes no miss, waiter or guess, and counts none twice" {
+  set_time_limit(5m)
+  moments = moments_of_dinner()
+  at = each(0..6)
+  tab = resume(moments[at])
+  tab.store(:local, "best", "15")
+  if tab.is_visible("Say it") {
+    tab.type("Your word", "yoga")
+    tab.press("enter")
+    wait(500ms)
+  }
+
+  come_back_to(tab, moments[at + 1])
+  wait(2s)
+  for _ in 0..2 {
+    expect tab.texts(css(".scoreboard dd, .guessed:first-child, .grand-total .hearts, .new-best"))
+        .join(" ")
+      == ["9 9", "5 9 9", "5 7 9", "4 6 9", "cafe cafe cafe", "15 out of 42 A new best"][at]
+    expect tab.count(css(".offered .name")) == if at == 2 { 12 } else { 0 }
+    tab.reload()
+  }
 }

@@ -2,7 +2,7 @@
 import test_tabs { BrowserTab, css, wait }
 import ./saved { Saved }
 import ./tags { Tag }
-import ./visits { meet_dot, resume }
+import ./visits { guess, leave_dinner, meet_dot, resume, say }
 
 // The first round's ideas are drawn at random, so both tabs have to get the same draw.
 shared type SameDraw {}
@@ -77,4 +77,47 @@ test "no screen gives away the sealed word or the enthusiasms, in any of the fir
 
   expect dot.texts(css(".trail .theirs")).last() == dots_word
   expect rival.texts(css(".trail .theirs")).last() == rivals_word
+}
+
+// Goes from the choice of dinner to a guess that has been chosen, but not handed in.
+fn dinner_tour(tab: BrowserTab) -> List<Text> {
+  var sights = List<Text>()
+  for (step, word) in [
+    ("Dinner", "beach"),
+    ("Ask the waiter (2 hearts)", "pancake"),
+    ("On to the main", "moon"),
+  ] {
+    tab.click(step)
+    sights.push(sight(tab))
+    say(tab, word)
+    sights.push(sight(tab))
+  }
+
+  tab.click("Ask the waiter (2 hearts)")
+  sights.push(sight(tab))
+  for text in ["candle", "dove", "skyscraper"] {
+    tab.type("Your word", text)
+    sights.push(sight(tab))
+  }
+
+  tab.press("escape")
+  leave_dinner(tab)
+  guess(tab, [:cafe, :waking, :black])
+  sights.push(sight(tab))
+  tab.type("mood", "busy")
+  sights + [sight(tab), tab.stored(:local, "best") else "no best"]
+}
+
+// The rivals say what Dot does, and then seal DOVE and SKYSCRAPER where Dot has CANDLE.
+test "no screen at dinner gives anything away until the guess is in" {
+  set_time_limit(2m)
+  dot = meet_dot()
+  dots_sights = dinner_tour(dot)
+  enthusiasms: List<Tag> =
+    each([:kitchen, :messaging, :black, :lonely], [:city, :waking, :brown, :busy])
+  rival = resume(Saved { partner: :dot, enthusiasms })
+  for step, rivals_sight in dinner_tour(rival) { expect rivals_sight == dots_sights[step] }
+
+  rival.click("Hand in my guess")
+  expect rival.texts(css(".confession b")) == enthusiasms.map(tag => Text(tag.name))
 }
