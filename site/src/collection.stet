@@ -20,3 +20,8 @@ fn read_words(text: Str) -> List<Word> {
 }
 
 pub fn named(name: Str) -> Word? { all_words.first_where(word => word.name == name) }
+
+pub proof fn is_found_by_name(word: Word) {
+  require all_words.has(word)
+  claim named(word.name) == word
+}

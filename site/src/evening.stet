@@ -107,7 +107,8 @@ pub fn Evening.new(
   plan: Plan = :drinks,
 ) -> Evening {
   claim result.menu == menu and result.enthusiasms == enthusiasms and result.plan == plan
-  claim result.rounds.is_empty() and result.is_talking() != menu.is_empty()
+  claim result.rounds.is_empty() and not result.has_waiter and result.guess.is_empty()
+  claim result.stage == if menu.is_empty() { after_talk(plan) } else { Stage.talking }
 
   sealed = choose(menu, outlook_after([], enthusiasms, plan))
   stage = if sealed is none { after_talk(plan) } else { Stage.talking }

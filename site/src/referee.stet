@@ -23,15 +23,24 @@ var evening = saved_evening()
 var was_new_best = @saved.value?.was_new_best else false
 
 pub live seen = Seen.of(@partner, @evening)
+live total = total_hearts(@evening)
 pub live best = @saved_best.value
 
 // Another tab may have beaten it since.
-pub live shows_new_best = @was_new_best and total_hearts(@evening) == @best
+pub live shows_new_best = @was_new_best and @total == @best
 
 task save {
   restart on @partner, @evening, @was_new_best
 
   @saved.set(Saved.of(@partner, @evening, was_new_best: @was_new_best))
+}
+
+// A total can't beat itself, so it does no harm that this runs again after a reload.
+task keep_best {
+  restart on @total
+
+  earned = @total else return
+  if @saved_best.change(it => raise_best(edit it, earned)) { @was_new_best = true }
 }
 
 // A sleeping page isn't always told of the saves that it missed.
@@ -121,26 +130,25 @@ pub fn pick(tag: Tag) {
 pub fn hand_in() {
   claim @evening.guess == old @evening.guess and keeps_its_word(old @evening, @evening)
 
-  if @evening.is_over() { return }
   @evening.hand_in()
-  total = total_hearts(@evening) else return
-  @was_new_best = @saved_best.change(it => raise_best(edit it, total))
 }
 
 pub fn meet_someone_new() {
   // A date who has a word sealed can't be swapped for another.
   claim if not (old @evening).is_over() { identical(@evening, old @evening) }
 
+  claim @evening.plan == old @evening.plan
+
   // The last bill gave away the old enthusiasms, so the new ones come from a draw of their own.
   claim if (old @evening).is_over() {
     @evening.rounds.is_empty()
       and @evening.menu == all_words
-      and @evening.plan == old @evening.plan
       and any random_enthusiasms() returned drawn { @evening.enthusiasms == drawn }
   }
 
   if not @evening.is_over() { return }
+  plan = @evening.plan
   @partner = @partner.next()
   @was_new_best = false
-  @evening = new_evening(@evening.plan)
+  @evening = new_evening(plan)
 }

@@ -2,9 +2,10 @@
 // so nothing in storage can get around the rules.
 import json { Json }
 import ./collection
-import ./courses { Plan }
+import ./courses { Plan, ends_course, ideas_have_a_price }
 import ./evening { Evening, Stage, follows_from_your_words }
 import ./partners { Partner }
+import ./rounds { was_said }
 import ./tags { Tag }
 
 pub data Saved {
@@ -32,10 +33,15 @@ spec fn is_record_of(saved: Saved, evening: Evening) -> Bool {
     and saved.said.size == evening.rounds.size
     and (every at, round in evening.rounds { round.yours.name == saved.said[at] })
     and (if saved.heard is some(heard) { heard == evening.rounds.map(round => round.theirs.name) })
-    and (not saved.is_over or evening.is_over())
-    and saved.plan == evening.plan
-    and (saved.plan == :drinks or saved.stage == evening.stage)
     and (every at, round in evening.rounds { round.had_waiter == saved.has_waiter_in(at) })
+    and saved.plan == evening.plan
+    and ends_as(saved, evening)
+}
+
+// The evening has what the save says of the time since its last round.
+spec fn ends_as(saved: Saved, evening: Evening) -> Bool {
+  (not saved.is_over or evening.is_over())
+    and (saved.plan == :drinks or saved.stage == evening.stage)
     and evening.has_waiter == saved.has_waiter_in(evening.rounds.size)
     and saved.guess == evening.guess
 }
@@ -62,20 +68,46 @@ spec fn could_resume(saved: Saved, evening: Evening) -> Bool {
   evening.menu == collection.all_words and is_record_of(saved, evening)
 }
 
-// A replay that's under way has the rounds that the evening had, and can take its next word.
-proof fn keeps_step(now: Evening, was: Evening) {
-  require now.menu == collection.all_words and was.menu == collection.all_words
-  require now.enthusiasms == was.enthusiasms
-  require now.rounds.size <= was.rounds.size
-  require every at, round in now.rounds { round.yours.name == was.rounds[at].yours.name }
+// The player has taken no step since the last round.
+spec fn is_as_spoken(evening: Evening) -> Bool {
+  not evening.has_waiter
+    and evening.guess.is_empty()
+    and (evening.stage == :napkin) == ends_course(evening.rounds)
+    and (evening.stage == :napkin or evening.is_talking() != evening.has_run_its_course())
+    and (evening.plan == :drinks or not evening.is_over())
+}
+
+// The evening is the one that was saved, as far as it goes.
+spec fn is_on_its_way(saved: Saved, evening: Evening) -> Bool {
+  evening.menu == collection.all_words
+    and evening.enthusiasms == saved.enthusiasms
+    and evening.plan == saved.plan
+    and evening.rounds.size <= saved.said.size
+    and every at, round in evening.rounds {
+      round.yours.name == saved.said[at] and round.had_waiter == saved.has_waiter_in(at)
+    }
+}
+
+// A replay that's under way has the rounds that the evening had, and can take its next step.
+proof fn keeps_step(saved: Saved, now: Evening, was: Evening) {
+  require is_on_its_way(saved, now) and could_resume(saved, was)
 
   claim now.rounds == was.rounds[..now.rounds.size]
-  claim if was.rounds.get(now.rounds.size) is some(next)
-      and now.is_over() == now.has_run_its_course() {
-    collection.named(next.yours.name) == next.yours and now.refusal_of(next.yours) is none
+  claim if was.rounds.get(now.rounds.size) is some(next) {
+    collection.named(next.yours.name) == next.yours
+      and now.menu.has(next.yours)
+      and not was_said(next.yours, now.rounds)
+      and not now.has_run_its_course()
+      and (ideas_have_a_price(now.plan, now.rounds) or not next.had_waiter)
   }
 
-  prove every at, round in now.rounds { round.yours == was.rounds[at].yours }
+  prove every round in was.rounds { collection.named(round.yours.name) == round.yours } by {
+    collection.is_found_by_name(round.yours)
+  }
+
+  prove every at, round in now.rounds { round.yours == was.rounds[at].yours } by {
+    collection.is_found_by_name(round.yours)
+  }
 
   follows_from_your_words(now, was, now.rounds.size)
 }
@@ -97,28 +129,21 @@ pub fn Saved.replay(self) -> Evening? {
 
   var evening = Evening(collection.all_words, @enthusiasms, plan: @plan)
   for at, name in @said {
-    invariant evening.rounds.size == at
-    invariant every earlier in 0..at { evening.rounds[earlier].yours.name == @said[earlier] }
+    invariant evening.rounds.size == at and is_as_spoken(evening) and is_on_its_way(self, evening)
 
-    evening.move_on()
-    if @has_waiter_in(at) { evening.ask_waiter() }
-    if evening.has_waiter != @has_waiter_in(at) { return none }
     prove every was: Evening {
-      if could_resume(self, was) {
-        collection.named(name) == was.rounds[at].yours
-          and evening.refusal_of(was.rounds[at].yours) is none
-      }
+      if could_resume(self, was) { could_play(evening, name, @has_waiter_in(at)) }
     } by {
-      if could_resume(self, was) { keeps_step(evening, was) }
+      if could_resume(self, was) { keeps_step(self, evening, was) }
     }
 
-    evening.say(try collection.named(name)) catch _ { return none }
+    if not play_again(edit evening, name, @has_waiter_in(at)) { return none }
   }
 
   prove every was: Evening {
     if could_resume(self, was) { evening.rounds == was.rounds }
   } by {
-    if could_resume(self, was) { keeps_step(evening, was) }
+    if could_resume(self, was) { keeps_step(self, evening, was) }
   }
 
   answers = evening.rounds.map(round => round.theirs.name)
@@ -126,19 +151,68 @@ pub fn Saved.replay(self) -> Evening? {
   @finish(evening)
 }
 
+spec fn could_play(evening: Evening, name: Str, had_waiter: Bool) -> Bool {
+  collection.named(name) is some(word)
+    and evening.menu.has(word)
+    and not was_said(word, evening.rounds)
+    and not evening.has_run_its_course()
+    and (ideas_have_a_price(evening.plan, evening.rounds) or not had_waiter)
+}
+
+// Plays one round, and returns false if it can't have been played.
+fn play_again(edit evening: Evening, name: Str, had_waiter: Bool) -> Bool {
+  proved require is_as_spoken(evening)
+  claim result == could_play(old evening, name, had_waiter)
+  claim evening.menu == old evening.menu and evening.enthusiasms == old evening.enthusiasms
+  claim if result {
+    is_as_spoken(evening)
+      and evening.plan == old evening.plan
+      and evening.rounds.last() is some(last)
+      and evening.rounds == old evening.rounds + [last]
+      and last.yours.name == name
+      and last.had_waiter == had_waiter
+  }
+
+  word = collection.named(name) else return false
+  evening.move_on()
+  if had_waiter { evening.ask_waiter() }
+  if evening.has_waiter != had_waiter { return false }
+  evening.say(word) catch _ { return false }
+  true
+}
+
 // Takes the steps that came after the last round, and is none if they can't have been taken.
 fn Saved.finish(self, take evening: Evening) -> Evening? {
+  proved require is_as_spoken(evening) and evening.plan == @plan
+  spec spoken = old evening
+  claim if result is some(now) {
+    has_same_talk(now, spoken)
+      and ends_as(self, now)
+      and (@plan == :dinner or @is_over or now.stage == spoken.stage)
+  }
+
+  claim every was: Evening {
+    if has_same_talk(was, spoken) and ends_as(self, was) { result is not none }
+  }
+
   has_waiter = @has_waiter_in(evening.rounds.size)
   is_dinner = @plan == :dinner
   if @stage != :napkin { evening.move_on() }
   if has_waiter { evening.ask_waiter() }
-  if @is_over or (is_dinner and @stage == :guessing) { evening.leave() }
+  if @is_over or (is_dinner and @stage is :guessing | :over) { evening.leave() }
   evening.change_guess(@guess)
-  if @is_over { evening.hand_in() }
+  if @stage == :over { evening.hand_in() }
 
   if evening.has_waiter != has_waiter or evening.guess != @guess { return none }
-  if is_dinner and (evening.stage != @stage or evening.is_over() != @is_over) { return none }
+  if is_dinner and (evening.stage != @stage or (@is_over and not evening.is_over())) { return none }
   evening
+}
+
+spec fn has_same_talk(one: Evening, other: Evening) -> Bool {
+  one.menu == other.menu
+    and one.enthusiasms == other.enthusiasms
+    and one.plan == other.plan
+    and one.rounds == other.rounds
 }
 
 // A reload can't lose the evening, or get a different word out of the date, for a past round or
@@ -148,7 +222,8 @@ pub proof fn comes_back_the_same(partner: Partner, was: Evening) {
 
   claim Saved.of(partner, was).replay() == was
 
-  if Saved.of(partner, was).replay() is some(now) { keeps_step(now, was) }
+  spec saved = Saved.of(partner, was)
+  if saved.replay() is some(now) { keeps_step(saved, now, was) }
 }
 
 // The collection may have changed since an evening was saved. Whatever menu it was played from,
