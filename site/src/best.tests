@@ -1,7 +1,9 @@
 // The best total, which all of a browser's tabs share.
+import json
 import test_tabs { BrowserTab, css, open_tab, wait }
 import ./helpers { three_courses }
-import ./visits { dine, guess, leave_dinner, meet_dot }
+import ./saved { Saved }
+import ./visits { dine, guess, leave_dinner, meet_dot, resume }
 
 with test_tabs
 
@@ -84,4 +86,9 @@ test "a first dinner is a new best, even with no hearts" {
   leave_dinner(tab)
   guess(tab, [:sky, :art, :red, :lazy])
   expect said_of_best(tab) == ["A new best", "Your best: 0"]
+}
+
+test "a dinner that an update dropped doesn't pass its new best on to the next" {
+  tab = resume(Saved { partner: :dot, enthusiasms: [], said: ["tiramisu"], was_new_best: true })
+  expect json.decode<Saved>(tab.stored(:tab, "evening") else "").was_new_best == false
 }

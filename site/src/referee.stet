@@ -20,7 +20,7 @@ live saved_best = storage.slot<Int?>("best", none)
 
 var partner = @saved.value?.partner else random_partner()
 var evening = saved_evening()
-var was_new_best = @saved.value?.was_new_best else false
+var was_new_best = saved_as_new_best()
 
 pub live seen = Seen.of(@partner, @evening)
 live total = total_hearts(@evening)
@@ -58,6 +58,9 @@ fn saved_evening() -> Evening {
   @saved.value?.replay() else new_evening(:drinks)
 }
 
+// If the saved dinner couldn't be brought back, the new evening doesn't inherit its record.
+fn saved_as_new_best() -> Bool { @evening.is_over() and @saved.value?.was_new_best == true }
+
 // The Back button can wake this page after another copy of it has played on in the same tab.
 fn catch_up() {
   claim identical(@evening, old @evening)
@@ -65,7 +68,7 @@ fn catch_up() {
 
   @partner = @saved.value?.partner else return
   @evening = saved_evening()
-  @was_new_best = @saved.value?.was_new_best else false
+  @was_new_best = saved_as_new_best()
 }
 
 fn new_evening(plan: Plan) -> Evening { Evening(all_words, random_enthusiasms(), plan: plan) }
