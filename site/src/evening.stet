@@ -1,7 +1,7 @@
 // One date, from the first word to the last. Its fields can only be changed here, and the claims
 // on the type hold the whole page to the rules of the game.
 import ./choosing { choose, is_choice }
-import ./courses { Plan, coming_course, ends_course, ends_talk, ideas_have_a_price }
+import ./courses { Course, Plan, coming_course, ends_course, ends_talk, ideas_have_a_price }
 import ./guessing { still_to_guess }
 import ./rounds { Round, was_said }
 import ./scoring { Outlook }
@@ -215,6 +215,7 @@ fn talk_on(menu: [Word], outlook: Outlook, plan: Plan) -> (Stage, Word?) {
 // Ends the talk early. That's the end of drinks, and at dinner it leads to the guess.
 pub fn Evening.leave(edit self) {
   claim @rounds == old @rounds and @plan == old @plan and @guess == old @guess
+  claim not @has_waiter
   claim @stage == if @plan == :drinks or old @is_over() { Stage.over } else { Stage.guessing }
 
   if @is_over() { return }
@@ -249,6 +250,30 @@ pub proof fn no_name_comes_back(evening: Evening, earlier: Int, later: Int) {
   spec second = evening.rounds[later]
   claim second.yours.name != first.yours.name and second.yours.name != first.theirs.name
   claim second.theirs.name != first.yours.name and second.theirs.name != first.theirs.name
+}
+
+// The course has gone on until its first match or its sixth miss, unless it's the one being played
+// or is still to come. This counts for itself, and doesn't ask `ends_course`.
+pub spec fn has_had_its_turn(course: Course, played: [Round]) -> Bool {
+  matches = played.count(round => round.course == course and round.is_match())
+  misses = played.count(round => round.course == course and not round.is_match())
+  coming = coming_course(:dinner, played) else return false
+  is_done = Int(course) < Int(coming) or ends_talk(played)
+
+  matches <= 1
+    and matches + misses <= 6
+    and is_done == (matches == 1 or misses == 6)
+    and (Int(course) <= Int(coming) or matches + misses == 0)
+}
+
+pub proof fn serves_in_order(evening: Evening, count: Int) {
+  require evening.plan == :dinner and 0 <= count <= evening.rounds.size
+
+  claim has_had_its_turn(:starter, evening.rounds[..count])
+  claim has_had_its_turn(:main, evening.rounds[..count])
+  claim has_had_its_turn(:dessert, evening.rounds[..count])
+
+  if count > 0 { serves_in_order(evening, count - 1) }
 }
 
 // Two evenings that have gone the same way so far get the same word from the date, whatever the

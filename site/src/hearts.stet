@@ -1,7 +1,7 @@
 // Dinner's score. It's worked out afresh from what has happened, and never kept as a running total,
 // so nothing can be counted twice.
 import ./courses { Course, misses_in }
-import ./evening { Evening }
+import ./evening { Evening, serves_in_order }
 import ./guessing { count_right }
 import ./rounds { Round }
 import ./tags { Kind }
@@ -59,6 +59,29 @@ pub fn at_stake(course: Course, rounds: [Round], has_waiter: Bool) -> Int {
   so_far = reckon(course, rounds)
   waiter_rounds = so_far.waiter_rounds + if has_waiter { 1 } else { 0 }
   Reckoning { ..so_far, waiter_rounds, is_matched: true }.hearts()
+}
+
+// A match earns just what was on show before it, and no round ever costs a heart that's been
+// earned.
+pub proof fn pays_what_was_promised(evening: Evening, at: Int, course: Course) {
+  require 0 <= at < evening.rounds.size and evening.rounds[at].course == course
+
+  spec round = evening.rounds[at]
+  spec before = evening.rounds[..at]
+  claim hearts_so_far(evening.rounds[..at + 1]) - hearts_so_far(before)
+    == if round.is_match() { at_stake(course, before, round.had_waiter) } else { 0 }
+
+  serves_in_order(evening, at)
+  prove not reckon(course, before).is_matched
+  prove evening.rounds[..at + 1] == before + [round]
+  prove every other: Course {
+    reckon(other, evening.rounds[..at + 1]).hearts() - reckon(other, before).hearts()
+      == if other == course and round.is_match() {
+        at_stake(course, before, round.had_waiter)
+      } else {
+        0
+      }
+  }
 }
 
 // Only a dinner whose guess is in has a total, since it tells how many of the guesses are right.

@@ -79,3 +79,26 @@ pub proof fn gives_nothing_away(partner: Partner, one: Evening, other: Evening, 
   claim Seen.of(partner, one) == Seen.of(partner, other)
   claim one.refusal_of(word) == other.refusal_of(word)
 }
+
+// Nor does any step but a word tell them apart, short of the bill.
+pub proof fn no_step_gives_anything_away(one: Evening, other: Evening, step: Step) {
+  require have_gone_alike(one, other)
+  claim have_gone_alike(after(step, one), after(step, other))
+}
+
+pub type Step = switch_to(Plan) | ask_waiter | move_on | leave | change_guess(List<Tag>) | hand_in
+
+// Only the claim above calls this.
+fn after(step: Step, evening: Evening) -> Evening {
+  var now = copy evening
+  match step {
+    :switch_to(plan) => now.switch_to(plan)
+    :ask_waiter => now.ask_waiter()
+    :move_on => now.move_on()
+    :leave => now.leave()
+    :change_guess(guess) => now.change_guess(guess)
+    :hand_in => now.hand_in()
+  }
+
+  now
+}
