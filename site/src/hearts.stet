@@ -73,15 +73,6 @@ pub proof fn pays_what_was_promised(evening: Evening, at: Int, course: Course) {
 
   serves_in_order(evening, at)
   prove not reckon(course, before).is_matched
-  prove evening.rounds[..at + 1] == before + [round]
-  prove every other: Course {
-    reckon(other, evening.rounds[..at + 1]).hearts() - reckon(other, before).hearts()
-      == if other == course and round.is_match() {
-        at_stake(course, before, round.had_waiter)
-      } else {
-        0
-      }
-  }
 }
 
 // Only a dinner whose guess is in has a total, since it tells how many of the guesses are right.
