@@ -4,7 +4,6 @@ import ./courses { Course, course_after }
 import ./dinner_bill { DinnerBill }
 import ./evening { Evening }
 import ./napkin { Napkin }
-import ./presses { is_first_press }
 import ./referee
 import ./scoreboard { CourseResult }
 import ./tonight
@@ -19,7 +18,7 @@ pub view Farewell(evening: Evening) {
       <Napkin rounds={evening.rounds} name={referee.seen.partner.title}/>
     }
     <div class="row">
-      <button class="primary" on.click={if is_first_press(event) { tonight.meet_someone_new() }}>
+      <button class="primary" on.click={tonight.meet_someone_new()}>
         "Another date"
       </button>
       if not @is_dinner { <KeepNapkin id="napkin"/> }

@@ -2,7 +2,6 @@
 import ./courses { Course, rounds_in }
 import ./guessing { of_kind, still_to_guess }
 import ./hearts { guess_hearts, hearts_so_far }
-import ./presses { is_first_press }
 import ./referee
 import ./rounds { Round }
 import ./tags { Kind, Tag, tags_of }
@@ -42,7 +41,6 @@ pub view GuessCard() {
       <button
         class="primary"
         on.click={
-          if not is_first_press(event) { return }
           @has_tried = true
           tonight.hand_in()
         }

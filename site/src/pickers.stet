@@ -1,6 +1,5 @@
 // Buttons for choosing tags and words.
 import ./browsing { toggle }
-import ./presses { is_first_press }
 import ./rounds { Round }
 import ./tags { Tag }
 import ./words { Word }
@@ -29,7 +28,7 @@ pub view WordButtons(words: [Word], last: Round?, picked: Word?, on.pick: Word) 
         class="plain"
         aria-label={word.name}
         aria-pressed={word == picked}
-        on.click={if is_first_press(event) { on.pick(word) }}
+        on.click={on.pick(word)}
       >
         <span class="picture">{word.picture}</span>
         <span class="name">{word.name}</span>

@@ -1,6 +1,5 @@
 // The choice between drinks and dinner, which is open until the first word.
 import ./courses { Plan }
-import ./presses { is_first_press }
 import ./referee
 import ./tonight
 
@@ -19,7 +18,7 @@ pub view PlanChoice() {
           aria-pressed={plan == referee.seen.plan}
           aria-describedby="about-{plan.name}"
           disabled={tonight.countdown is not none}
-          on.click={if is_first_press(event) { referee.switch_to(plan) }}
+          on.click={referee.switch_to(plan)}
         >
           {plan.title}
         </button>

@@ -1,6 +1,5 @@
 // What's in the ideas' place until they've been paid for.
 import ./hearts { waiter_price }
-import ./presses { is_first_press }
 import ./referee
 import ./tonight
 
@@ -22,7 +21,7 @@ pub view Waiter() {
     <button
       type="button"
       disabled={tonight.countdown is not none}
-      on.click={if is_first_press(event) { referee.ask_waiter() }}
+      on.click={referee.ask_waiter()}
     >
       "Ask the waiter " <b>"({waiter_price} hearts)"</b>
     </button>
