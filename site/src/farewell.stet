@@ -18,9 +18,7 @@ pub view Farewell(evening: Evening) {
       <Napkin rounds={evening.rounds} name={referee.seen.partner.title}/>
     }
     <div class="row">
-      <button class="primary" on.click={tonight.meet_someone_new()}>
-        "Another date"
-      </button>
+      <button class="primary" on.click={tonight.meet_someone_new()}>"Another date"</button>
       if not @is_dinner { <KeepNapkin id="napkin"/> }
       <button on.click={Window.scroll_to("bill")}>"Why those words?"</button>
     </div>

@@ -6,30 +6,24 @@
   text-align: center;
 }
 
-button {
+.segmented {
+  grid-column: 1 / -1;
   width: 100%;
-  min-height: 2.6rem;
-  border: 1px solid #d8bf98;
-  background: #fffdf8;
-  font: italic 1.2rem var(--font-heading);
-  text-align: center;
+  background: #f3e6cf;
 }
 
-div:first-child > button { border-radius: 1.3rem 0 0 1.3rem }
-div:last-child > button { border-radius: 0 1.3rem 1.3rem 0 }
-
-button:hover {
-  border-color: var(--wine);
+button {
+  flex: 1;
+  min-height: 2.4rem;
+  font: italic 1.2rem var(--font-heading);
 }
 
 button[aria-pressed="true"] {
-  border-color: var(--ink);
   background: var(--ink);
   color: var(--paper);
 }
 
 small {
-  display: block;
   margin-top: 0.25rem;
   color: #6f5a60;
   font-size: 0.8rem;

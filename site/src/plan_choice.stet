@@ -9,12 +9,11 @@ table pitch(plan: Plan) -> Str {
 }
 
 pub view PlanChoice() {
-  <div class="plans" role="group" aria-label="The evening">
-    for plan in Plan.all {
-      <div>
+  <div class="plans">
+    <div class="segmented" role="group" aria-label="The evening">
+      for plan in Plan.all {
         <button
           type="button"
-          class="plain"
           aria-pressed={plan == referee.seen.plan}
           aria-describedby="about-{plan.name}"
           disabled={tonight.countdown is not none}
@@ -22,13 +21,15 @@ pub view PlanChoice() {
         >
           {plan.title}
         </button>
-        <small id="about-{plan.name}">
-          {pitch(plan)}
-          if plan == :dinner and referee.best is some(best) {
-            " " <b class="best hearts">"Your best: {best}"</b>
-          }
-        </small>
-      </div>
+      }
+    </div>
+    for plan in Plan.all {
+      <small id="about-{plan.name}">
+        {pitch(plan)}
+        if plan == :dinner and referee.best is some(best) {
+          " " <b class="best hearts">"Your best: {best}"</b>
+        }
+      </small>
     }
   </div>
 }
