@@ -45,6 +45,11 @@ pub fn ends_course(rounds: [Round]) -> Bool {
 
 // No round may follow these: there's been a match at drinks, or dessert has ended.
 pub fn ends_talk(rounds: [Round]) -> Bool {
+  claim result
+    == (rounds.last() is some(last)
+      and ((last.course is none and last.yours.name == last.theirs.name)
+        or (last.course == :dessert and ends_course(rounds))))
+
   last = rounds.last() else return false
   if last.course is none {
     last.is_match()
@@ -70,5 +75,10 @@ pub fn last_words(course: Course?, rounds: [Round]) -> Round? {
 
 // The ideas for the round after these are the waiter's.
 pub fn ideas_have_a_price(plan: Plan, rounds: [Round]) -> Bool {
+  claim if plan == :drinks or rounds.is_empty() { not result }
+  claim if plan == :dinner and rounds.last()?.course is not none and not ends_talk(rounds) {
+    result != ends_course(rounds)
+  }
+
   plan == :dinner and last_words(coming_course(plan, rounds), rounds) is not none
 }

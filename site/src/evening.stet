@@ -93,6 +93,10 @@ pub spec fn takes_nothing_back(was: Evening, now: Evening) -> Bool {
 
 // What the date has to go on when choosing a word for the round after these.
 fn outlook_after(rounds: [Round], enthusiasms: [Tag], plan: Plan) -> Outlook {
+  // The claims on Evening are worded with this, so it has one of its own.
+  claim result.enthusiasms == enthusiasms and result.earlier == rounds
+  claim result.course == coming_course(plan, rounds)
+
   Outlook { enthusiasms, earlier: rounds, course: coming_course(plan, rounds) }
 }
 
