@@ -3,7 +3,8 @@
 A word game about a nervous first date with a computer. You each say a word at the same moment,
 say BEACH and COFFEE. Then you both look for a word between those two, and again, until you blurt
 out the same one. Your date's smile shows how close each attempt came. At the end you get a napkin
-sketch of both trails, and a bill that itemizes why your date said each word.
+sketch of both trails, and a bill that itemizes why your date said each word. That's Drinks. Stay for
+Dinner, and there are three courses, a score, and a guess at what your date loves.
 
 It's written in Stet, and drawn in HTML and SVG. Stet's pages are experimental, and this one has
 been tried only in Chromium.
@@ -71,7 +72,7 @@ in the alphabet.
 
 | A tag earns | when it's |
 |-|-|
-| 4 for a place or a use, 3 for a mood, 2 for a color | shared with one of the last two words, and as much again if it's shared with the other. If a word links to both, its best link to each counts three times. |
+| 4 for a place or a use, 3 for a mood, 2 for a color | shared with one of the last two words, if they're from this course, and as much again if it's shared with the other. If a word links to both, its best link to each counts three times. |
 | 3 | one of your date's enthusiasms. Those are a place, a use, a color and a mood, drawn at random for each evening. |
 | 1 to 4 | been in at least two of your earlier words. It's 1 for two words, and 1 more for each after that. |
 
@@ -86,23 +87,36 @@ These are proved, for any way of playing:
 - **The date commits first.** The word that the date says in a round is the one that it had sealed
   before yours was given. Going only by the earlier rounds and its enthusiasms, no unsaid word
   scored more, and none that's earlier on the menu scored as much. So whatever you had said in that
-  round, the date would have said the same.
+  round, the date would have said the same. Switching between Drinks and Dinner, or asking the
+  waiter, leaves the sealed word as it was.
 - **The page keeps the date to its word.** While an evening lasts, no handler, action or task
   outside `referee.stet` can begin another. It can only play a round, with the word that was in the
-  field, or end the evening once you've agreed to leave.
-- **A saved evening comes back as it was,** sealed word and all, if the collection is the same. If
-  that has changed, the evening comes back with the words that you both said, or not at all.
-- **The views are told no secret.** They get the partner, the rounds so far and whether a word would
-  be refused. Until the evening is over, those are the same for any two dates who have said the same
-  words, whatever their enthusiasms and sealed words. The compiler lets no file but `referee.stet`
-  reach the evening that's being played, or the tab's storage.
+  field, or stop the talk once you've agreed to leave, or take one of dinner's steps in its turn.
+  Nothing changes the choice of Drinks or Dinner after the first word.
+- **A saved evening comes back as it was,** sealed word and all, if the collection is the same. So
+  do a dinner's course, waiter and guess. If the collection has changed, the evening comes back with
+  the words that you both said, or not at all.
+- **The views are told no secret.** They get the partner, the rounds so far, the steps that you've
+  taken and whether a word would be refused. Until the evening is over, which at dinner is when the
+  guess is in, those are the same for any two dates who have said the same words, whatever their
+  enthusiasms and sealed words. They also get your best, and a dinner has no total to put there until
+  then. The compiler lets no file but `referee.stet` reach the evening that's being played, or the
+  browser's storage.
 - **Another date has its own enthusiasms.** They come from a new draw of one place, one use, one
   color and one mood, which may repeat some of the last date's by chance.
-- **No word from an earlier round is said again,** by either of you. Any other word from the
-  collection is accepted while the evening lasts, by the word field too. A refused word changes
-  nothing, and the reason for refusing it is true. The ideas and the words listed by tag leave out
-  those that have been said.
-- **A match ends the evening.** Saying a word ends it in no other case, unless the words run out.
+- **No word from an earlier round is said again,** by either of you, in any course. Any other word
+  from the collection is accepted while a round is open, by the word field too. A refused word
+  changes nothing, and the reason for refusing it is true. The ideas after a miss and the words
+  listed by tag leave out those that have been said.
+- **A match ends Drinks.** Saying a word ends it in no other case, unless the words run out.
+- **Dinner's courses come in order,** and each goes on until its first match or its sixth miss, unless
+  you leave or the words run out. Links earn nothing in a course's first round.
+- **Your hearts are what the rules give.** That's each course's hearts, the lines that add up to them
+  on the bill, and a total from 0 to 42. A match earns just what was at stake before it, and a miss
+  takes nothing from the hearts so far.
+- **No step undoes a miss, a waiter or a guess, or counts one twice.** A waiter who's been asked is
+  charged once, to that round, and can't be paid when the ideas are free. Dinner is over only once
+  all four guesses are handed in, and nothing changes it after that.
 - **The explanations are true and complete.** A round's explanation is about the word that the date
   said and the one that you said. Each has every line that the table above gives it, once, and no
   other, with the table's points and "best link" on the best link. The lines add up to the score,
@@ -116,9 +130,9 @@ These are proved, for any way of playing:
 This is where the proofs stop:
 
 - No claim can say what a view draws, so they end at the values that the views are given.
-- `referee.stet` can see the secrets, and is trusted not to pass them on in another way. Its `seen`
-  line and its two tasks have no claims, and a task that was added there could put back an earlier
-  copy of the evening. Read any change to that short file with care.
+- `referee.stet` can see the secrets, and is trusted not to pass them on in another way. Its live
+  values and its three tasks have no claims, and a task that was added there could put back an
+  earlier copy of the evening. Read any change to that file with care.
 - The page takes up whatever evening is in the tab's storage, as it starts and when it's woken.
 - They're about calls that return, and take it that Stet runs a page as its experimental model says.
 - A save from before the date's words were kept can't be checked against a changed collection.
@@ -130,23 +144,31 @@ These are only tested:
 
 - All that the page draws. The bill and the napkin are read back for each round of a long
   evening. For each of the first four rounds, two dates with different secrets are taken through
-  every screen, and have to show the same words in the same order.
+  every screen, and have to show the same words in the same order. So are two dates at dinner, from
+  the choice to the guess.
+- That the waiter's ideas are hidden until they're paid for, and that a double click is one press.
+- That the best total is saved, shared between tabs and called new at the right time. Taking the
+  higher of two totals is proved. Browsers have no lock on storage, so if two tabs finish within a
+  few milliseconds, the higher may be lost until its bill is reloaded.
 - That the evening is saved after each change, survives being written as JSON, and is read again
   after a reload or the Back button.
 - That the date's answer links to both words, which is tried for the second round alone.
 - That a closer round gets a bigger smile, and that any tag can be drawn as an enthusiasm.
 - Finding a word from what's typed, and that a word which the field accepts is said after the count.
-- Which twelve words are the ideas, and the words and tags in the collection.
+- Which twelve words are the ideas, that a course's random ones are unsaid, and the words and tags in
+  the collection.
 
 ## The code
 
-It's all in site/src. The rules have no vars or views: `scoring`, `choosing`, `evening`,
-`explaining`, `seen`, `saved`, `closeness` and `sketch`. `price_list` states the table above a
-second time, for the claims, so a change to the points goes in both. `referee` holds the evening,
-`tonight` has the state of your turn, and `app` puts the views together and has the claims about the
-whole page. To add a word, add a line to words.txt.
+It's all in site/src. The rules have no vars or views: `scoring`, `choosing`, `evening`, `courses`,
+`hearts`, `guessing`, `explaining`, `seen`, `saved`, `closeness` and `sketch`. `price_list` states
+the table above a second time, for the claims, so a change to the points goes in both. `referee`
+holds the evening and your best, `tonight` has the state of your turn, and `app` puts the views
+together and has the claims about the whole page. To add a word, add a line to words.txt.
 
-The word field is Stet's combobox, and the dialogs are Stet's too. Two parts that might have fitted
-were left. extra/data_table isn't used for the bill, since a receipt is a short list in a fixed
-order, with nothing to sort, filter or select. The combobox's MultiSelect isn't used for tags, since
-a player needs to see the tags laid out to know what there is to choose from.
+The word field is Stet's combobox, and the dialogs are Stet's too. Three parts that might have
+fitted were left. extra/data_table isn't used for the bill or the guess's clues, since each is a short
+list in a fixed order, with nothing to sort, filter or select. The combobox's MultiSelect isn't used
+for tags, since a player needs to see the tags laid out to know what there is to choose from. The
+tabs widget isn't used for Drinks and Dinner, since that's a choice that stays made, and not two
+panels to look through.
