@@ -14,6 +14,14 @@ been tried only in Chromium.
     stet prove          # proves the claims
     stet release        # writes the site to site/dist
 
+## Open question
+
+- **Should a course's napkin have its notes before the guess?** "Write the reason on the napkin" asks
+  for notes at Drinks and Dinner alike, but until the guess is in, only the date's spoken words may
+  tell you about their enthusiasms. A heart would hand you an answer, and so would a bare tag: the
+  opening word's note is always one of the four. So that rule was kept, and dinner's notes wait for
+  the bill.
+
 ## Limits
 
 The owner has settled these.
@@ -64,6 +72,19 @@ never undoes a round.
   once another tab has beaten it.
 - A reload or the Back button brings a dinner back where it was, with any ideas that were paid for
   and any guesses that were chosen.
+
+### The napkin's notes
+
+- **Under each of their words,** a matched one included, your date jots the tag that earned it the
+  most, adding up all of that tag's lines on the receipt. A tie goes to the tag that's first in the
+  alphabet. A small heart follows if your date loves it. A word that earned nothing has no note, and
+  nor have yours.
+- **At dinner, the notes come with the bill.** A napkin between courses has none, whether you look at
+  it, hear it or keep it.
+- A note is in your date's pen, and smaller than its word. A screen reader hears it after the word,
+  and whether your date loves it. A napkin that you keep has just the notes that you saw.
+- A napkin's buttons are above it if one of them leads onward. On dinner's bill, where there's only
+  **Keep the napkin**, that's below.
 
 ## How your date thinks
 
