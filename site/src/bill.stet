@@ -29,7 +29,7 @@ pub view Bill(evening: Evening, name: Str) {
       <h3 class="course-title">{course.title}</h3>
       <div class="course course-{course.name}">
         <div class="keepsake">
-          <Napkin id={id} rounds={rounds} name={name}/><KeepNapkin id={id}/>
+          <Napkin id={id} rounds={rounds} finished={evening} name={name}/><KeepNapkin id={id}/>
         </div>
         <Receipts evening={evening} course={course} name={name}/>
       </div>

@@ -15,7 +15,7 @@ pub view Farewell(evening: Evening) {
     if @is_dinner {
       <DinnerBill evening={evening} name={referee.seen.partner.title}/>
     } else {
-      <Napkin rounds={evening.rounds} name={referee.seen.partner.title}/>
+      <Napkin rounds={evening.rounds} finished={evening} name={referee.seen.partner.title}/>
     }
     <div class="row">
       <button class="primary" on.click={tonight.meet_someone_new()}>"Another date"</button>
@@ -30,7 +30,12 @@ pub view CourseEnd(course: Course) {
 
   <section aria-label="The napkin">
     <CourseResult course={course}/>
-    <Napkin id={@id} rounds={referee.seen.course_rounds()} name={referee.seen.partner.title}/>
+    <Napkin
+      id={@id}
+      rounds={referee.seen.course_rounds()}
+      finished={none}
+      name={referee.seen.partner.title}
+    />
     <div class="row">
       <button class="primary" on.click={tonight.move_on()}>{onward(course_after(course))}</button>
       <KeepNapkin id={@id}/>

@@ -45,20 +45,26 @@ table strokes(letter: Char) -> Str {
   '+'  => "M0 5.3L6 4.9M3.1 2L2.9 8.2"
   '!'  => "M1.2 0L1 6.8M1 9.7v.3"
   '.'  => "M1 9.7v.3"
+  '♥'  => "M4.5 9C-4 3 2 -1.5 4.5 3C7 -1.5 13 3 4.5 9V3.6L2.4 2.2L1.4 3.8L4.5 7.8L7.6 3.8L6.6 2.2L4.5 4.8L2.5 3.4L4.5 6.4L6.6 3.4"
   else => ""
 }
 
 table advance(letter: Char) -> F64 {
-  'I' or '!' or '.' => 4.4
-  ' '               => 5.0
-  'M' or 'W' or '%' => 10.4
-  else              => 8.4
+  'I' or '!' or '.'        => 4.4
+  ' '                      => 5.0
+  'M' or 'W' or '%' or '♥' => 10.4
+  else                     => 8.4
 }
 
 pub data Letter { strokes: Text, x: F64, drop: F64, tilt: F64 }
 
 // A line of capitals that starts at the origin, and is `height` high.
 pub data Writing { letters: List<Letter>, width: F64, height: F64 }
+
+// The scale at which it's `size` high, or smaller if that would take more than `room` across.
+pub fn Writing.scale_for(self, size: F64, room: Int) -> F64 {
+  min(size / @height, F64(room) / @width)
+}
 
 pub fn write(text: Str) -> Writing {
   var letters = List<Letter>(), x = 0.0

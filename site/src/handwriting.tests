@@ -6,7 +6,7 @@ test "there's a stroke for every character that a napkin can have" {
   texts = all_words.map(word => word.name)
     + Tag.all.map(tag => Text(tag.name))
     + Partner.all.map(partner => Text(partner.title))
-    + ["0123456789%+!."]
+    + ["0123456789%+!.♥"]
   for letter in texts.join("").replace(" ", "").upper_ascii().chars { expect strokes(letter) != "" }
 }
 

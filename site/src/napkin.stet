@@ -1,7 +1,9 @@
 // The napkin sketch of both trails. Its looks are all in attributes and not in a style sheet, so
 // that it's complete when it's saved as a file.
 import ./closeness { closeness, shared_tags }
+import ./evening { Evening }
 import ./handwriting { write }
+import ./notes { Note, note_on }
 import ./rounds { Round }
 import ./sketch { Stop, middle, napkin_height, napkin_width, start, stop_for, trail_through }
 
@@ -10,11 +12,16 @@ const blue_pen: Literal = "#1f4f9e"
 const red_pen: Literal = "#b0234a"
 const pencil: Literal = "#75666a"
 
-pub view Napkin(rounds: [Round], name: Str, id: HtmlName = "napkin") {
+const word_size = 13.0
+
+// The notes give enthusiasms away, so there are none without the `finished` evening.
+pub view Napkin(rounds: [Round], finished: read Evening?, name: Str, id: HtmlName = "napkin") {
   live height = napkin_height(rounds)
   live stops = List.filled_by(rounds.size, at => stop_for(rounds, at))
   live route = [start] + @stops
-  live spoken = rounds.map(round => "{round.yours.name} and {round.theirs.name}").join(", then ")
+  live notes = rounds.map(round => note_on(round, try finished))
+  live spoken =
+    List.filled_by(rounds.size, at => read_out(rounds[at], @notes[at], name)).join(", then ")
 
   <svg
     id={id}
@@ -34,14 +41,24 @@ pub view Napkin(rounds: [Round], name: Str, id: HtmlName = "napkin") {
     for at, round in rounds key at {
       <g class="stop" style.animation-delay="{(at + 1) * 2000 / rounds.size}ms">
         if round.is_match() {
-          <Meeting round={round} stop={@stops[at]}/>
+          <Meeting round={round} stop={@stops[at]} note={@notes[at]}/>
         } else {
-          <Miss round={round} stop={@stops[at]}/>
+          <Miss round={round} stop={@stops[at]} note={@notes[at]}/>
         }
       </g>
     }
-    <Scrawl text={caption(rounds)} x={middle} y={@height - 50} size={14} pen={pencil}/>
+    <Scrawl text={caption(rounds)} x={middle} y={@height - 32} size={14} pen={pencil}/>
   </svg>
+}
+
+fn read_out(round: Round, note: Note?, name: Str) -> Text {
+  words = "{round.yours.name} and {round.theirs.name}"
+  Note { tag, is_loved } = note else return words
+  "{words} (note: {tag.name}, which {name} {if is_loved { "loves" } else { "doesn't love" }})"
+}
+
+fn jotted(note: Note) -> Text {
+  if note.is_loved { "{note.tag.name} ♥" } else { note.tag.name }
 }
 
 fn caption(rounds: [Round]) -> Text {
@@ -67,7 +84,7 @@ view Paper(height: Int) {
     />
   }
   <path d="M{middle} 0V{height}M0 {height / 2}H{napkin_width}" stroke="#f3ecdd" stroke-width="2"/>
-  <g transform="translate({napkin_width - 84} {height - 92})" stroke="#a8284b" opacity="0.12">
+  <g transform="translate({napkin_width - 84} {height - 72})" stroke="#a8284b" opacity="0.12">
     <circle r="46" stroke-width="6" stroke-dasharray="150 12 70 26"/>
     <circle cx="3" cy="-2" r="44" stroke-width="2"/>
     <circle cx="-54" cy="24" r="2" stroke-width="4"/>
@@ -87,8 +104,9 @@ view PenLine(path: Str, pen: Literal) {
 }
 
 // Each word is written outside its trail, and what they shared is written in between.
-view Miss(round: Round, stop: Stop) {
+view Miss(round: Round, stop: Stop, note: Note?) {
   live gap = stop.theirs - stop.yours - 44
+  live their_room = napkin_width - stop.theirs - 48
 
   <Doodle picture={round.yours.picture} x={stop.yours} y={stop.y} pen={blue_pen}/>
   <Doodle picture={round.theirs.picture} x={stop.theirs} y={stop.y} pen={red_pen}/>
@@ -96,7 +114,7 @@ view Miss(round: Round, stop: Stop) {
     text={round.yours.name}
     x={stop.yours - 26}
     y={stop.y}
-    size={13}
+    size={word_size}
     room={stop.yours - 48}
     align={:end}
     pen={blue_pen}
@@ -105,11 +123,26 @@ view Miss(round: Round, stop: Stop) {
     text={round.theirs.name}
     x={stop.theirs + 28}
     y={stop.y}
-    size={13}
-    room={napkin_width - stop.theirs - 48}
+    size={word_size}
+    room={@their_room}
     align={:start}
     pen={red_pen}
   />
+  if note is some(reason) {
+    // A long word shrinks to fit, and its note has to stay the smaller of the two.
+    word = write(round.theirs.name)
+    <g class="jotting">
+      <Scrawl
+        text={jotted(reason)}
+        x={stop.theirs + 32}
+        y={stop.y + 17}
+        size={min(9.5, 0.85 * word.height * word.scale_for(word_size, @their_room))}
+        room={@their_room - 4}
+        align={:start}
+        pen={red_pen}
+      />
+    </g>
+  }
   <path d="M{stop.yours + 24} {stop.y}H{stop.theirs - 24}" stroke={pencil} stroke-dasharray="1 6"/>
   <Scrawl text="{closeness(round)}%" x={stop.middle()} y={stop.y - 11} size={10} pen={pencil}/>
   if shared_tags(round).first() is some(tag) {
@@ -117,7 +150,7 @@ view Miss(round: Round, stop: Stop) {
   }
 }
 
-view Meeting(round: Round, stop: Stop) {
+view Meeting(round: Round, stop: Stop, note: Note?) {
   <g transform="translate({stop.yours} {stop.y + 14})" stroke-width="2.4">
     <path d="M0 40C-72 -4 -36 -56 0 -24C36 -56 72 -4 0 40Z" fill="#ffe6ea"/>
     <path d="M2 42C-72 -4 -36 -56 1 -22" stroke={blue_pen}/>
@@ -130,6 +163,11 @@ view Meeting(round: Round, stop: Stop) {
     <text y="13" font-size="32" text-anchor="middle" fill="#000">{round.yours.picture}</text>
   </g>
   <Scrawl text={round.yours.name} x={stop.yours} y={stop.y + 76} size={22} pen={red_pen}/>
+  if note is some(reason) {
+    <g class="jotting">
+      <Scrawl text={jotted(reason)} x={stop.yours} y={stop.y + 103} size={11} pen={red_pen}/>
+    </g>
+  }
 }
 
 view Doodle(picture: Str, x: Int, y: Int, pen: Literal) {
@@ -147,13 +185,13 @@ view Scrawl(
   text: Str,
   x: Int,
   y: Int,
-  size: Int,
+  size: F64,
   pen: Literal,
   room: Int = napkin_width,
   align: Align = :center,
 ) {
   live writing = write(text)
-  live scale = min(F64(size) / @writing.height, F64(room) / @writing.width)
+  live scale = @writing.scale_for(size, room)
   live left = match align {
     :start => 0.0
     :center => -@writing.width / 2.0

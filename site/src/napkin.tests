@@ -1,15 +1,17 @@
 import test_tabs { BrowserTab, css }
 import ./choosing { choose }
+import ./helpers { slow_starter, three_courses }
 import ./saved { Saved }
-import ./visits { long_evening, meet_dot, resume, say }
+import ./visits { dine, guess, leave_dinner, long_evening, meet_dot, resume, say }
 
 with test_tabs
 
 const your_line = css(`.pen-line[stroke="#1f4f9e"]`)
 const their_line = css(`.pen-line[stroke="#b0234a"]`)
 
+// This passes over the notes, since one may name the same tag as the pencil does.
 fn pen_of(tab: BrowserTab, text: Str) -> Text? {
-  tab.attribute(css("#napkin g[aria-label='{text}']"), "stroke")
+  tab.attribute(css("#napkin g[aria-label='{text}']:not(.jotting > *)"), "stroke")
 }
 
 fn is_written(tab: BrowserTab, text: Str, x: Int, y: Int) -> Bool {
@@ -28,6 +30,7 @@ test "a match ends with a sketch of both trails" {
   for text in ["You", "beach", "coconut"] { expect pen_of(tab, text) == blue_pen }
   for text in ["Dot", "coffee", "pancake", "croissant"] { expect pen_of(tab, text) == red_pen }
   for text in ["0%", "28%", "eating", "Said it in 3 rounds!"] { expect pen_of(tab, text) == pencil }
+  expect notes_on(tab, "napkin") == ["black ♥", "cafe ♥", "eating"]
 }
 
 test "leaving early gets a napkin too, whose trails don't meet" {
@@ -85,6 +88,87 @@ test "a long evening's napkin has every round in its place, and a heart where th
     expect tab.attribute(line, "d")?.ends_with(" {meeting.yours} {meeting.y}") == true
   }
 
-  pairs = evening.rounds.map(round => "{round.yours.name} and {round.theirs.name}")
-  expect tab.name_of(css("#napkin")) == "A napkin sketch of both trails: {pairs.join(", then ")}"
+  expect tab.name_of(css("#napkin"))
+    == "A napkin sketch of both trails: "
+      + [
+        "newspaper and coffee (note: black, which Pearl loves)",
+        "ghost and pancake (note: cafe, which Pearl loves)",
+        "bat and chess (note: cafe, which Pearl loves)",
+        "spider and broom (note: castle, which Pearl doesn't love)",
+        "shark and bee (note: flying, which Pearl doesn't love)",
+        "cave and scorpion (note: hunting, which Pearl doesn't love)",
+        "clown and snake (note: spooky, which Pearl doesn't love)",
+        "{last.name} and {last.name} (note: spooky, which Pearl doesn't love)",
+      ].join(", then ")
+}
+
+// Each round's note as it's written in the date's pen, or "none".
+fn notes_on(tab: BrowserTab, id: Str) -> List<Text> {
+  List.filled_by(tab.count(css("#{id} .stop")), at => {
+    note = css("#{id} :nth-child({at + 1} of .stop) .jotting > [stroke='{red_pen}']")
+    if tab.count(note) == 0 { "none" } else { tab.attribute(note, "aria-label") else "" }
+  })
+}
+
+fn notes_in(file: Str) -> List<Text> {
+  file.split_text(`class="jotting`).list()[1..].map(rest => {
+    label = rest.cut_text(`aria-label="`).1 else panic("a note has a label")
+    Text(label.cut('"').0)
+  })
+}
+
+test "the date's words have notes and yours don't, and a screen reader hears each after its word" {
+  tab = meet_dot(said: ["beach"])
+  say(tab, "pancake")
+  expect notes_on(tab, "napkin") == ["black ♥", "cafe ♥"] and tab.count(css(".jotting")) == 2
+  expect tab.name_of(css("#napkin"))
+    == "A napkin sketch of both trails: beach and coffee (note: black, which Dot loves), "
+      + "then pancake and pancake (note: cafe, which Dot loves)"
+}
+
+test "a word that earned nothing has no note to see or hear" {
+  tab = resume(Saved { partner: :dot, enthusiasms: [], said: ["beach"], is_over: true })
+  expect notes_on(tab, "napkin") == ["none"]
+  expect tab.name_of(css("#napkin")) == "A napkin sketch of both trails: beach and airplane"
+}
+
+test "after a reload, the napkin that's kept has the notes that were seen, and needs no other file" {
+  tab = meet_dot(said: slow_starter[..5])
+  say(tab, "bell")
+  seen = notes_on(tab, "napkin")
+  expect seen == ["black ♥", "cafe ♥", "eating", "eating", "seaside", "waking ♥"]
+  tab.reload()
+  tab.click("Keep the napkin")
+  [file] = tab.downloads() else panic("there should be one download")
+  text = file.text()
+  expect notes_in(text) == seen
+  expect text.split_text(write("♥").letters[0].strokes).list().size == 1 + 3
+  for reference in ["href", "url(", "var(", "@import"] { expect not text.contains(reference) }
+}
+
+test "each napkin on dinner's bill has its own course's notes, and so does the one that's kept" {
+  tab = dine(three_courses)
+  tab.click("On to the guess")
+  guess(tab, [:cafe, :waking, :white, :cozy])
+  expect notes_on(tab, "napkin-starter") == ["black ♥", "cafe ♥"]
+  expect notes_on(tab, "napkin-main") == ["black ♥", "cafe ♥", "cafe ♥"]
+  expect notes_on(tab, "napkin-dessert")
+    == ["cafe ♥", "home", "petting", "petting", "petting", "farm"]
+  expect tab.texts(css(".grand-total .hearts")) == ["23 out of 42"]
+  tab.click(css(".course-dessert button"))
+  [file] = tab.downloads() else panic("there should be one download")
+  expect notes_in(file.text()) == notes_on(tab, "napkin-dessert")
+}
+
+test "a course's napkin has no notes to see, hear or keep until the guess is in" {
+  tab = dine(["beach", "pancake"])
+  expect notes_on(tab, "napkin-starter") == ["none", "none"]
+  expect tab.name_of(css("#napkin-starter"))
+    == "A napkin sketch of both trails: beach and coffee, then pancake and pancake"
+  tab.click("Keep the napkin")
+  [file] = tab.downloads() else panic("there should be one download")
+  expect notes_in(file.text()) == []
+  leave_dinner(tab)
+  guess(tab, [:sky, :art, :red, :lazy])
+  expect notes_on(tab, "napkin-starter") == ["black ♥", "cafe ♥"]
 }

@@ -121,3 +121,19 @@ test "no screen at dinner gives anything away until the guess is in" {
   rival.click("Hand in my guess")
   expect rival.texts(css(".confession b")) == enthusiasms.map(tag => Text(tag.name))
 }
+
+// On the bill, COFFEE's note is black for Dot and brown for the rival. The file has all of the
+// handwriting, and what a screen reader hears, neither of which `sight` can be relied on for.
+test "a napkin that's kept before the guess is the same file, whatever the date loves" {
+  dates: List<List<Tag>> = [[:cafe, :waking, :black, :busy], [:city, :waking, :brown, :busy]]
+  var files = List<Text>()
+  for enthusiasms in dates {
+    tab = resume(Saved { partner: :dot, enthusiasms })
+    tab.click("Dinner")
+    for word in ["beach", "pancake"] { say(tab, word) }
+    tab.click("Keep the napkin")
+    files.push(tab.downloads().last()?.text() else panic("there should be a download"))
+  }
+
+  expect files[0] == files[1] and files[0].contains("Said it in 2 rounds!")
+}
