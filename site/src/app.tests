@@ -279,26 +279,9 @@ test "random clicking and typing never breaks the page" {
   meet_dot(said: ["beach"]).run_random_steps(80)
 }
 
-// The player dodges a match for as long as there's another word to say.
-fn longest_evening() -> Evening {
-  var evening = Evening(all_words, [:cafe, :waking, :black, :busy])
-  while not evening.is_over() {
-    for word in all_words.filter(word => evening.refusal_of(word) is none).reversed() {
-      var attempt = copy evening
-      attempt.say(word)
-      if not attempt.is_matched() or evening.rounds.size * 2 + 1 == all_words.size {
-        evening = attempt
-        break
-      }
-    }
-  }
-
-  evening
-}
-
 test "an evening that uses up the whole menu still gets its napkin and its bill" {
   set_time_limit(2m)
-  evening = longest_evening()
+  evening = helpers.longest_evening()
   tab = resume(Saved.of(:dot, evening))
   expect tab.count(css(".receipt")) == all_words.size.ceil_div(2)
   expect tab.count(css("#napkin .stop")) == all_words.size.ceil_div(2)

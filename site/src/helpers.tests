@@ -30,3 +30,20 @@ pub const three_courses: List<Text> = [
 
 // These match in the starter's last round.
 pub const slow_starter: List<Text> = ["beach", "honey", "lion", "sun", "trumpet", "bell"]
+
+// The player dodges a match for as long as there's another word to say.
+pub fn longest_evening() -> Evening {
+  var evening = Evening(collection.all_words, [:cafe, :waking, :black, :busy])
+  while not evening.is_over() {
+    for word in collection.all_words.filter(word => evening.refusal_of(word) is none).reversed() {
+      var attempt = copy evening
+      attempt.say(word)
+      if not attempt.is_matched() or evening.rounds.size * 2 + 1 == collection.all_words.size {
+        evening = attempt
+        break
+      }
+    }
+  }
+
+  evening
+}
