@@ -38,6 +38,7 @@ main {
 #turn {
   grid-row: span 2;
   outline: none;
+  scroll-margin-top: 1rem;
 }
 
 @media (width < 54rem) {

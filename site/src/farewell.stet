@@ -1,4 +1,5 @@
-// What takes the menu card's place when the evening or a course is over.
+// What takes the menu card's place when the evening or a course is over. The buttons go above
+// a napkin, since a long one would push them off the screen.
 import browser
 import ./courses { Course, course_after }
 import ./dinner_bill { DinnerBill }
@@ -14,15 +15,20 @@ pub view Farewell(evening: Evening) {
   <section aria-label={if @is_dinner { "The hearts" } else { "The napkin" }}>
     if @is_dinner {
       <DinnerBill evening={evening} name={referee.seen.partner.title}/>
+      <LastButtons has_napkin={false}/>
     } else {
+      <LastButtons has_napkin={true}/>
       <Napkin rounds={evening.rounds} finished={evening} name={referee.seen.partner.title}/>
     }
-    <div class="row">
-      <button class="primary" on.click={tonight.meet_someone_new()}>"Another date"</button>
-      if not @is_dinner { <KeepNapkin id="napkin"/> }
-      <button on.click={Window.scroll_to("bill")}>"Why those words?"</button>
-    </div>
   </section>
+}
+
+view LastButtons(has_napkin: Bool) {
+  <div class="row">
+    <button class="primary" on.click={tonight.meet_someone_new()}>"Another date"</button>
+    if has_napkin { <KeepNapkin id="napkin"/> }
+    <button on.click={Window.scroll_to("bill")}>"Why those words?"</button>
+  </div>
 }
 
 pub view CourseEnd(course: Course) {
@@ -30,16 +36,16 @@ pub view CourseEnd(course: Course) {
 
   <section aria-label="The napkin">
     <CourseResult course={course}/>
+    <div class="row">
+      <button class="primary" on.click={tonight.move_on()}>{onward(course_after(course))}</button>
+      <KeepNapkin id={@id}/>
+    </div>
     <Napkin
       id={@id}
       rounds={referee.seen.course_rounds()}
       finished={none}
       name={referee.seen.partner.title}
     />
-    <div class="row">
-      <button class="primary" on.click={tonight.move_on()}>{onward(course_after(course))}</button>
-      <KeepNapkin id={@id}/>
-    </div>
   </section>
 }
 

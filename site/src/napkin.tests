@@ -1,4 +1,4 @@
-import test_tabs { BrowserTab, css }
+import test_tabs { BrowserTab, css, wait }
 import ./choosing { choose }
 import ./helpers { slow_starter, three_courses }
 import ./saved { Saved }
@@ -171,4 +171,42 @@ test "a course's napkin has no notes to see, hear or keep until the guess is in"
   leave_dinner(tab)
   guess(tab, [:sky, :art, :red, :lazy])
   expect notes_on(tab, "napkin-starter") == ["black ♥", "cafe ♥"]
+}
+
+test "a long napkin's buttons are in view without a scroll" {
+  set_time_limit(2m)
+  tab = meet_dot(
+    said: slow_starter[..5] + ["crown", "dog", "cat", "horse", "cow", "pig", "sheep", "moon"]
+  )
+  tab.resize(1280, 800)
+  say(tab, "owl")
+  tab.click("Call it a night")
+  tab.click("Get the bill")
+  wait(1s)
+  for button in ["Another date", "Keep the napkin", "Why those words?"] {
+    box = tab.bounding_box(button)
+    expect 0.0 <= box.y and box.y + box.height <= 800.0
+  }
+
+  written = notes_on(tab, "napkin")
+  expect written.count(note => note != "none") == 14 and written.last() == "mountains"
+}
+
+fn is_above(tab: BrowserTab, upper: Str, lower: Str) -> Bool {
+  box = tab.bounding_box(upper)
+  box.y + box.height <= tab.bounding_box(lower).y
+}
+
+test "at dinner, a napkin's buttons are above it only where one of them leads onward" {
+  set_time_limit(2m)
+  tab = dine(["beach", "pancake"])
+  tab.set_reduced_motion(true)
+  for button in ["On to the main", "Keep the napkin"] {
+    expect is_above(tab, button, css("#napkin-starter"))
+  }
+
+  leave_dinner(tab)
+  guess(tab, [:sky, :art, :red, :lazy])
+  expect is_above(tab, css("#napkin-starter"), "Keep the napkin")
+  expect is_above(tab, css(".dinner-bill"), "Another date")
 }
