@@ -134,6 +134,7 @@ test "the help gives the scoring, and closes again" {
     "or after 6 misses.",
     "earns 10, less 1 for each miss in that course and 2 for each round with the waiter, but at least 1.",
     "Each right one earns 3 hearts",
+    "Once the bill comes, a note on the napkin gives the tag",
   ] {
     expect tab.has_text(css("dialog"), phrase)
   }

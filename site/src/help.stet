@@ -66,6 +66,10 @@ pub view Help(on.close) {
         "{most_hunch_points}."
       </li>
     </ul>
+    <p>
+      "Once the bill comes, a note on the napkin gives the tag that earned each of your date's words "
+      "the most, with a small heart if they love it."
+    </p>
     <button type="button" class="primary" on.click={on.close()}>"Back to the table"</button>
   </dialog.Dialog>
 }
