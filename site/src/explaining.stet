@@ -49,6 +49,9 @@ pub fn explain(evening: Evening, at: Int) -> Explanation {
   spec is_opening = at == 0 or evening.rounds[at - 1].course != said.course
   claim result.previous == if is_opening { none } else { some(evening.rounds[at - 1]) }
 
+  // The napkin's notes are worked out from these same lines.
+  claim result.theirs.credits == evening.outlook_before(at).credits(said.theirs)
+
   // No word that the date could have said beats its total.
   claim every rival in evening.menu {
     was_said(rival, before.earlier)
