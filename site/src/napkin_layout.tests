@@ -29,10 +29,6 @@ fn boxes(tab: BrowserTab, selector: Str) -> List<BoundingBox> {
   })
 }
 
-fn overlap(a: BoundingBox, b: BoundingBox) -> Bool {
-  a.x < b.x + b.width and b.x < a.x + a.width and a.y < b.y + b.height and b.y < a.y + a.height
-}
-
 // Small boxes along both trails' curves, wide enough for the line and its retracing.
 fn trail_boxes(rounds: [Round]) -> List<BoundingBox> {
   var found = List<BoundingBox>(), from = start
@@ -60,7 +56,7 @@ fn expect_clear_notes(tab: BrowserTab, rounds: [Round]) {
     // The quilted border takes 17 from each side.
     expect note.x > 17.0 and note.x + note.width < paper.width - 17.0
     expect note.y > 17.0 and note.y + note.height < paper.height - 17.0
-    expect ink.count(other => overlap(note, other)) == 1  // That one is the note itself.
+    expect ink.count(other => note.overlaps(other)) == 1  // That one is the note itself.
   }
 }
 
