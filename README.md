@@ -143,6 +143,9 @@ These are proved, for any way of playing:
   other, with the table's points and "best link" on the best link. The lines add up to the score,
   and no unsaid word beats the date's. Your rank, the runner-up, and what the date would have said
   with no enthusiasms are right too.
+- **Every note agrees with its word's receipt.** It names the tag whose lines add up to the most, or
+  the first in the alphabet of those that tie, and is marked as loved just when the date loves it. A
+  word has no note just when it earned nothing. Writing it on the napkin is only tested.
 - **Closeness is 100% only for a match,** and otherwise 0% just when no tag is shared. In between
   it's the share of tags in common, rounded down and kept from 1% to 99%. The points that the
   napkin's trails pass through are on the napkin and in order, are nearer in a closer round, and
@@ -167,7 +170,11 @@ These are only tested:
   evening. For each of the first four rounds, two dates with different secrets are taken through
   every screen, and have to show the same words in the same order. So are two dates at dinner, from
   the choice to the guess.
-- That the waiter's ideas are hidden until they're paid for, and that a double click is one press.
+- That each note is written by its word, read out and in the file that you keep, and that a napkin
+  kept before the guess is the same file for two dates with different secrets.
+- That notes are on the paper and clear of the other ink. That's measured at 320 pixels, for the
+  longest word, the longest tag, a sharp swing of the trail and an evening that uses the whole menu.
+ until they're paid for, and that a double click is one press.
 - That the best total is saved, shared between tabs and called new at the right time. Taking the
   higher of two totals is proved. Browsers have no lock on storage, so if two tabs finish within a
   few milliseconds, the higher may be lost until its bill is reloaded.
@@ -182,10 +189,10 @@ These are only tested:
 ## The code
 
 It's all in site/src. The rules have no vars or views: `scoring`, `choosing`, `evening`, `courses`,
-`hearts`, `guessing`, `explaining`, `seen`, `saved`, `closeness` and `sketch`. `price_list` states
-the table above a second time, for the claims, so a change to the points goes in both. `referee`
-holds the evening and your best, `tonight` has the state of your turn, and `app` puts the views
-together and has the claims about the whole page. To add a word, add a line to words.txt.
+`hearts`, `guessing`, `explaining`, `notes`, `seen`, `saved`, `closeness` and `sketch`. `price_list`
+states the table above a second time, for the claims, so a change to the points goes in both.
+`referee` holds the evening and your best, `tonight` has the state of your turn, and `app` puts the
+views together and has the claims about the whole page. To add a word, add a line to words.txt.
 
 The word field is Stet's combobox, and the dialogs are Stet's too. Three parts that might have
 fitted were left. extra/data_table isn't used for the bill or the guess's clues, since each is a short
