@@ -103,78 +103,77 @@ The closeness of a round is the share of the two words' tags that both of them h
 
 ## The rules, and how they're kept
 
-These are proved, for any way of playing:
+These are proved, for any way of playing. The proofs are about the game's words and numbers, and how
+the page draws them is only tested.
 
-- **The date commits first.** The word that the date says in a round is the one that it had sealed
-  before yours was given. Going only by the earlier rounds and its enthusiasms, no unsaid word
-  scored more, and none that's earlier on the menu scored as much. So whatever you had said in that
-  round, the date would have said the same. Switching between Drinks and Dinner, or asking the
-  waiter, leaves the sealed word as it was.
-- **The page keeps the date to its word.** While an evening lasts, no handler, action or task
-  outside `referee.stet` can begin another. It can only play a round, with the word that was in the
-  field, or stop the talk once you've agreed to leave, or take one of dinner's steps in its turn.
-  Nothing changes the choice of Drinks or Dinner after the first word.
-- **A saved evening comes back as it was,** sealed word and all, if the collection is the same. So
-  do a dinner's course, waiter and guess. If the collection has changed, the evening comes back with
-  the words that you both said, or not at all.
-- **The views are told no secret.** They get the partner, the rounds so far, the steps that you've
-  taken and whether a word would be refused. Until the evening is over, which at dinner is when the
-  guess is in, those are the same for any two dates who have said the same words, whatever their
-  enthusiasms and sealed words. They also get your best, and a dinner has no total to put there until
-  then. The compiler lets no file but `referee.stet` reach the evening that's being played, or the
-  browser's storage.
+- **The date commits first.** The date says the word that it sealed before yours was given, so
+  whatever you had said, it would have said the same. That's the unsaid word with the highest score,
+  going only by the earlier rounds and its enthusiasms, with ties by the alphabet. Switching between
+  Drinks and Dinner, or asking the waiter, leaves the sealed word as it was.
+- **The page keeps the date to its word.** It can't swap your date for another while the evening
+  lasts. It plays a round only with the word that it found in the field, and calls it a night only
+  once you've agreed. The choice of Drinks or Dinner is fixed after the first word.
+- **A saved evening comes back as it was,** with its sealed word, and a dinner's course, waiter and
+  guess. After an update to the collection, it comes back with the words that you both said, or not
+  at all.
+- **The code that draws the page is told no secret.** If the same words have been said and you've
+  taken the same steps, it's told the same things, whatever your date's enthusiasms and sealed word.
+  That lasts until the evening is over, which at dinner is when your guess is in. A dinner has no
+  total until then.
 - **Another date has its own enthusiasms.** They come from a new draw of one place, one use, one
   color and one mood, which may repeat some of the last date's by chance.
 - **No word from an earlier round is said again,** by either of you, in any course. Any other word
-  from the collection is accepted while a round is open, by the word field too. A refused word
-  changes nothing, and the reason for refusing it is true. The ideas after a miss and the words
-  listed by tag leave out those that have been said.
-- **A match ends Drinks.** Saying a word ends it in no other case, unless the words run out.
+  from the collection is accepted while a round is open, and a refused word changes nothing. The
+  ideas after a miss and the words listed by tag leave out those that have been said. Recognizing
+  the word that you typed is only tested, and so is the message that refuses one.
+- **A match ends Drinks.** No other word ends it, unless the words run out.
 - **Dinner's courses come in order,** and each goes on until its first match or its sixth miss, unless
   you leave or the words run out. Links earn nothing in a course's first round.
-- **Your hearts are what the rules give.** That's each course's hearts, the lines that add up to them
-  on the bill, and a total from 0 to 42. A match earns just what was at stake before it, and a miss
-  takes nothing from the hearts so far.
+- **Your hearts are what the rules give,** for each course and in total, which is from 0 to 42. A
+  match earns just what was at stake before it, and a miss takes nothing from the hearts so far. A
+  course's lines on the bill add up to its hearts. What each of those lines says is only tested.
 - **No step undoes a miss, a waiter or a guess, or counts one twice.** A waiter who's been asked is
   charged once, to that round, and can't be paid when the ideas are free. Dinner is over only once
   all four guesses are handed in, and nothing changes it after that.
-- **The explanations are true and complete.** A round's explanation is about the word that the date
-  said and the one that you said. Each has every line that the table above gives it, once, and no
-  other, with the table's points and "best link" on the best link. The lines add up to the score,
-  and no unsaid word beats the date's. Your rank, the runner-up, and what the date would have said
-  with no enthusiasms are right too.
-- **Every note agrees with its word's receipt.** It names the tag whose lines add up to the most, or
-  the first in the alphabet of those that tie, and is marked as loved just when the date loves it. A
-  word has no note just when it earned nothing. Writing it on the napkin is only tested.
-- **Closeness is 100% only for a match,** and otherwise 0% just when no tag is shared. In between
-  it's the share of tags in common, rounded down and kept from 1% to 99%. The points that the
-  napkin's trails pass through are on the napkin and in order, are nearer in a closer round, and
-  coincide at a match and in no other round.
+- **The receipts are true and complete,** for the date's word and for yours. Each has just the lines
+  and points that the table above gives, with "best link" on the best link, and they add up to its
+  score. Your rank, the runner-up, and what the date would have said with no enthusiasms are right
+  too.
+- **Every note agrees with its word's receipt.** It names the tag whose lines add up to the most, with
+  ties by the alphabet, and has a heart just when the date loves that tag. Once the bill has come,
+  each of the date's words has a note, unless it earned nothing.
+- **Closeness is 100% only for a match,** and 0% only when no tag is shared. In between, it's rounded
+  down and kept from 1% to 99%. HONEY and PANCAKE have 13 tags between them, and the 4 that they
+  share count once for each word, so 8 of 13 gives 61%.
+- **The napkin's trails meet only at a match,** and are nearer in a closer round. Each round's two
+  points are on the napkin, below those of the round before.
 
 This is where the proofs stop:
 
-- No claim can say what a view draws, so they end at the values that the views are given.
-- `referee.stet` can see the secrets, and is trusted not to pass them on in another way. Its live
-  values and its three tasks have no claims, and a task that was added there could put back an
-  earlier copy of the evening. Read any change to that file with care.
-- The page takes up whatever evening is in the tab's storage, as it starts and when it's woken.
-- They're about calls that return, and take it that Stet runs a page as its experimental model says.
+- `referee.stet` is trusted. The compiler lets no other file reach the evening that's being played,
+  or the browser's storage. But its live values and its three tasks have no claims, so a change there
+  could give away a secret or put back an earlier evening. Read any change to that file with care.
+- The page takes up whatever evening is in the tab's storage, as it starts and when you come back to
+  it.
 - A save from before the date's words were kept can't be checked against a changed collection.
+- The proofs don't rule out a crash or a hang, and they take it that Stet runs a page as its
+  experimental model says.
 
-The types say that no word has a tag twice, and that the collection is in alphabetical order with no
-name twice. That's checked as the collection is read, when the page is built.
+Building the page checks that no word has a tag twice, and that the collection is in alphabetical
+order with no name twice.
 
 These are only tested:
 
-- All that the page draws. The bill and the napkin are read back for each round of a long
-  evening. For each of the first four rounds, two dates with different secrets are taken through
-  every screen, and have to show the same words in the same order. So are two dates at dinner, from
-  the choice to the guess.
-- That each note is written by its word, read out and in the file that you keep, and that a napkin
-  kept before the guess is the same file for two dates with different secrets.
+- All that the page draws. The bill and the napkin are read back for each round of a long evening.
+- That no screen gives a secret away. Two dates with different secrets have to show the same words in
+  the same order, through four rounds of Drinks, and at dinner from the choice to the guess. A napkin
+  that's kept before the guess has to be the same file for both.
+- That each button takes its own step and no other, so that only **Ask the waiter** calls the waiter,
+  and that a double click is one press.
+- That the waiter's ideas are hidden until they're paid for.
+- That each note is written by its word, read out and in the file that you keep.
 - That notes are on the paper and clear of the other ink. That's measured at 320 pixels, for the
   longest word, the longest tag, a sharp swing of the trail and an evening that uses the whole menu.
- until they're paid for, and that a double click is one press.
 - That the best total is saved, shared between tabs and called new at the right time. Taking the
   higher of two totals is proved. Browsers have no lock on storage, so if two tabs finish within a
   few milliseconds, the higher may be lost until its bill is reloaded.
@@ -182,7 +181,7 @@ These are only tested:
   after a reload or the Back button.
 - That the date's answer links to both words, which is tried for the second round alone.
 - That a closer round gets a bigger smile, and that any tag can be drawn as an enthusiasm.
-- Finding a word from what's typed, and that a word which the field accepts is said after the count.
+- That a word which the field accepts is said after the count.
 - Which twelve words are the ideas, that a course's random ones are unsaid, and the words and tags in
   the collection.
 
