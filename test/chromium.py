@@ -10,13 +10,6 @@ import tempfile
 import threading
 import time
 
-DOT = ["cafe", "waking", "black", "busy"]
-
-
-def drinks(said, enthusiasms=DOT):
-    """The save of an evening that's over, after the player has said these words."""
-    return dict(partner="dot", enthusiasms=enthusiasms, said=said.split(", "), is_over=True)
-
 
 class QuietHandler(http.server.SimpleHTTPRequestHandler):
     def log_message(self, *_):
