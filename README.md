@@ -9,10 +9,11 @@ Dinner, and there are three courses, a score, and a guess at what your date love
 It's written in Stet, and drawn in HTML and SVG. Stet's pages are experimental, and this one has
 been tried only in Chromium.
 
-    stet run --watch    # serves it at http://127.0.0.1:8080 (needs Node 22.15 or later)
-    stet test           # runs the tests, some of them in Chromium
-    stet prove          # proves the claims
-    stet release        # writes the site to site/dist
+    stet run --watch     # serves it at http://127.0.0.1:8080 (needs Node 22.15 or later)
+    stet test            # runs the tests, some of them in Chromium
+    stet test --scripts  # also runs those in test/, on the built site (needs Python 3)
+    stet prove           # proves the claims
+    stet release         # writes the site to site/dist
 
 ## Open question
 
@@ -52,6 +53,10 @@ At Drinks there's no limit on rounds, and no score. **Call it a night** ends the
 match, and you still get the napkin and the bill. **Keep the napkin** saves it as an SVG file. Each
 tab has its own evening, which outlasts a reload and goes when the tab is closed. The Back button
 never undoes a round.
+
+All of every receipt, and of dinner's bill, is on its paper with text of up to 32 pixels in a page
+from 320 pixels wide, and with ordinary text from 195. Where that's tight, a line's reason goes under
+its tag.
 
 ### Dinner
 
@@ -174,6 +179,8 @@ These are only tested:
 - That each note is written by its word, read out and in the file that you keep.
 - That notes are on the paper and clear of the other ink. That's measured at 320 pixels, for the
   longest word, the longest tag, a sharp swing of the trail and an evening that uses the whole menu.
+- That every receipt can be read with large text. That's measured for every word and tag, at 32
+  pairs of a width and a size of text.
 - That the best total is saved, shared between tabs and called new at the right time. Taking the
   higher of two totals is proved. Browsers have no lock on storage, so if two tabs finish within a
   few milliseconds, the higher may be lost until its bill is reloaded.

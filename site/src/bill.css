@@ -44,7 +44,7 @@ h2 {
   list-style: none;
 }
 
-/* The mask tears the bottom edge into teeth. */
+/* The mask tears the bottom edge into teeth. It also hides whatever doesn't fit on the paper. */
 .receipt {
   margin: 0;
   padding: 1.1rem 1.1rem 1.6rem;
@@ -52,10 +52,14 @@ h2 {
   color: var(--ink);
   font: 0.8rem / 1.55 ui-monospace, Menlo, Consolas, "Liberation Mono", monospace;
   mask: conic-gradient(from -45deg at bottom, #0000, #000 1deg 89deg, #0000 90deg) 50% / 14px 100%;
+  overflow-wrap: anywhere;
 }
 
-.receipt:nth-child(odd) { rotate: -0.6deg }
-.receipt:nth-child(even) { rotate: 0.6deg }
+/* A narrow receipt is so long that a tilt could take its ends off the page. */
+@media (width >= 19rem) {
+  .receipt:nth-child(odd) { rotate: -0.6deg }
+  .receipt:nth-child(even) { rotate: 0.6deg }
+}
 
 .occasion {
   margin: 0;
@@ -71,7 +75,7 @@ h3 {
 
 .items {
   display: grid;
-  grid-template-columns: auto 1fr auto;
+  grid-template-columns: auto 1fr max-content;
   gap: 0 0.6rem;
   margin: 0 0 0.6rem;
   padding: 0.5rem 0 0;
@@ -162,4 +166,12 @@ summary {
     grid-template-columns: minmax(0, 24rem);
     justify-content: center;
   }
+}
+
+/* With large text there's no room for three columns, so a line's reason goes under its tag. */
+@media (width < 19rem) {
+  .receipt { padding-inline: 0.5rem }
+  .receipt h3 { font-size: min(1.5rem, 9vw) }
+  .items { column-gap: 0.2rem }
+  .items span { grid-area: 2 / 1 / auto / -1; padding-inline-start: 1ch }
 }

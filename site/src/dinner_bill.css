@@ -1,10 +1,11 @@
-/* The mask tears the bottom edge into teeth. */
+/* The mask tears the bottom edge into teeth. It also hides whatever doesn't fit on the paper. */
 .dinner-bill {
   padding: 1.1rem clamp(1rem, 3vw, 2rem) 1.6rem;
   background: #fffdf8;
   color: var(--ink);
   font: 0.85rem / 1.5 ui-monospace, Menlo, Consolas, "Liberation Mono", monospace;
   mask: conic-gradient(from -45deg at bottom, #0000, #000 1deg 89deg, #0000 90deg) 50% / 14px 100%;
+  overflow-wrap: anywhere;
   animation: slide-in 0.6s ease-out;
 }
 
@@ -40,6 +41,11 @@ li,
   display: flex;
   justify-content: space-between;
   gap: 0.6rem;
+}
+
+li > :last-child,
+.grand-total > :first-child {
+  flex: none;
 }
 
 /* The amounts line up with their subtotal, to the left of its heart. */
@@ -92,6 +98,15 @@ li:not(.subtotal) {
   .guesses span b {
     display: block;
   }
+}
+
+/* With large text there's no room for three columns, so the answer goes under its guess. */
+@media (width < 19rem) {
+  .dinner-bill { padding-inline: 0.5rem }
+  li:not(.subtotal) { padding-inline-end: 0.3rem }
+  .grand-total { flex-wrap: wrap }
+  .guesses li { display: grid; grid-template-columns: 1fr max-content; gap: 0 0.2rem }
+  .guesses span:nth-child(2) { grid-row: 2 }
 }
 
 @keyframes slide-in {

@@ -1,5 +1,6 @@
 section {
   display: grid;
+  grid-template-columns: minmax(0, 1fr);
   gap: 1.25rem;
 }
 
@@ -8,8 +9,10 @@ section {
 }
 
 button {
+  max-width: 100%;
   min-height: 2.6rem;
   font-size: 1rem;
+  white-space: normal;
 }
 
 button:not(.primary) {
