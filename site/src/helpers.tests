@@ -31,6 +31,10 @@ pub const three_courses: List<Text> = [
 // These match in the starter's last round.
 pub const slow_starter: List<Text> = ["beach", "honey", "lion", "sun", "trumpet", "bell"]
 
+// These all miss at drinks.
+pub const fourteen_misses: List<Text> =
+  slow_starter[..5] + ["crown", "dog", "cat", "horse", "cow", "pig", "sheep", "moon", "owl"]
+
 // The player dodges a match for as long as there's another word to say.
 pub fn longest_evening() -> Evening {
   var evening = Evening(collection.all_words, [:cafe, :waking, :black, :busy])

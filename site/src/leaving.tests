@@ -1,0 +1,32 @@
+// Where the page lands after the player calls it a night.
+import test_tabs { BrowserTab, css, wait }
+import ./helpers { fourteen_misses, three_courses }
+import ./visits { dine, leave_dinner, meet_dot }
+
+with test_tabs
+
+fn expect_in_view(tab: BrowserTab, targets: [Str], height: Int) {
+  wait(1s)
+  for target in targets {
+    for box in tab.bounding_boxes(target) {
+      expect 0.0 <= box.y and box.y + box.height <= F64(height)
+    }
+  }
+}
+
+test "leaving drinks lands on the napkin's buttons" {
+  set_time_limit(2m)
+  (width, height, round_count) = each((844, 390, 2), (800, 600, 14), (1280, 800, 14))
+  tab = meet_dot(said: fourteen_misses[..round_count])
+  tab.resize(width, height)
+  tab.click("Call it a night")
+  tab.click("Get the bill")
+  expect_in_view(tab, ["Another date", "Keep the napkin", "Why those words?"], height)
+}
+
+test "leaving dinner on a phone that's held sideways lands on the question and its choices" {
+  tab = dine(three_courses[..10])
+  tab.resize(844, 390)
+  leave_dinner(tab)
+  expect_in_view(tab, [css(".guess-card h2"), css(".answers select")], 390)
+}
