@@ -1,6 +1,6 @@
 // Where the page lands after the player calls it a night.
 import test_tabs { BrowserTab, css, wait }
-import ./helpers { fourteen_misses, three_courses }
+import ./helpers { fourteen_misses, longest_evening, three_courses }
 import ./visits { dine, leave_dinner, meet_dot }
 
 with test_tabs
@@ -29,4 +29,30 @@ test "leaving dinner on a phone that's held sideways lands on the question and i
   tab.resize(844, 390)
   leave_dinner(tab)
   expect_in_view(tab, [css(".guess-card h2"), css(".answers select")], 390)
+}
+
+type Width = Int where 195 <= it <= 2000
+type Height = Int where 240 <= it <= 1100
+
+test "what comes next is in view, in any window" (width: Width, height: Height, more_rounds: u8) {
+  set_time_limit(5m)
+  is_dinner = each(false, true)
+  words = if is_dinner { three_courses } else { fourteen_misses }
+  said = words[..1 + more_rounds % words.size]
+  tab = if is_dinner { dine(said) } else { meet_dot(said: said) }
+  tab.resize(width, height)
+  tab.click("Call it a night")
+  tab.click(if is_dinner { "Go to the guess" } else { "Get the bill" })
+  expect_in_view(tab, [if is_dinner { css(".guess-card h2") } else { "Another date" }], height)
+  expect tab.is_focused(css("#turn"))
+}
+
+test "what comes next is in view after the longest evening that can be left" {
+  set_time_limit(2m)
+  said = longest_evening().rounds.map(round => round.yours.name)
+  tab = meet_dot(said: said[..said.size - 1])
+  tab.resize(390, 664)
+  tab.click("Call it a night")
+  tab.click("Get the bill")
+  expect_in_view(tab, ["Another date"], 664)
 }
