@@ -54,6 +54,9 @@ match, and you still get the napkin and the bill. **Keep the napkin** saves it a
 tab has its own evening, which outlasts a reload and goes when the tab is closed. The Back button
 never undoes a round.
 
+Once you've called it a night, **Another date** is in view, or at dinner the guess's question, however
+small the window or long the evening.
+
 All of every receipt, and of dinner's bill, is on its paper with text of up to 32 pixels in a page
 from 320 pixels wide, and with ordinary text from 195. Where that's tight, a line's reason goes under
 its tag.
@@ -181,6 +184,8 @@ These are only tested:
   longest word, the longest tag, a sharp swing of the trail and an evening that uses the whole menu.
 - That every receipt can be read with large text. That's measured for every word and tag, at 32
   pairs of a width and a size of text.
+- That what comes next is in view after you call it a night, for short and long evenings in a dozen
+  sizes of window.
 - That the best total is saved, shared between tabs and called new at the right time. Taking the
   higher of two totals is proved. Browsers have no lock on storage, so if two tabs finish within a
   few milliseconds, the higher may be lost until its bill is reloaded.

@@ -41,6 +41,13 @@ main {
   scroll-margin-top: 1rem;
 }
 
+/* A large window has room for the masthead above it too. */
+@media (width >= 54rem) and (height >= 34rem) {
+  #turn {
+    scroll-margin-top: 4.25rem;
+  }
+}
+
 @media (width < 54rem) {
   .restaurant {
     max-width: 40rem;

@@ -31,14 +31,13 @@ test "leaving dinner on a phone that's held sideways lands on the question and i
   expect_in_view(tab, [css(".guess-card h2"), css(".answers select")], 390)
 }
 
-type Width = Int where 195 <= it <= 2000
-type Height = Int where 240 <= it <= 1100
-
-test "what comes next is in view, in any window" (width: Width, height: Height, more_rounds: u8) {
+// The layout changes at 864 pixels wide, and at 544 high.
+test "what comes next is in view, in every shape of window" {
   set_time_limit(5m)
+  (width, height) = (each(195, 863, 864), each(240, 544, 1100))
   is_dinner = each(false, true)
   words = if is_dinner { three_courses } else { fourteen_misses }
-  said = words[..1 + more_rounds % words.size]
+  said = words[..each(1, words.size)]
   tab = if is_dinner { dine(said) } else { meet_dot(said: said) }
   tab.resize(width, height)
   tab.click("Call it a night")
@@ -55,4 +54,11 @@ test "what comes next is in view after the longest evening that can be left" {
   tab.click("Call it a night")
   tab.click("Get the bill")
   expect_in_view(tab, ["Another date"], 664)
+}
+
+test "a large window stays where it was" {
+  tab = meet_dot(said: fourteen_misses)
+  tab.click("Call it a night")
+  tab.click("Get the bill")
+  expect_in_view(tab, [css("h1"), "How to play", "Another date"], 800)
 }

@@ -90,6 +90,10 @@ pub action ask_to_leave() {
   if not is_sure { return }
   referee.leave()
   Window.focus("turn")
+
+  // The focus alone may scroll to the middle of a long napkin or card, and what comes next is at
+  // its top.
+  Window.scroll_to("turn")
 }
 
 pub fn move_on() {
