@@ -9,6 +9,11 @@ fn letters(text: Str) -> Text {
   unicode.lower(unicode.trim(text)).replace(" ", "").replace("-", "")
 }
 
+pub fn begins(text: Str, word: Word) -> Bool {
+  typed = letters(text)
+  not typed.is_empty() and letters(word.name).starts_with(typed)
+}
+
 // Only regular plurals are known. A word that ends in i or o may take either ending.
 fn is_plural_of(plural: Str, singular: Str) -> Bool {
   if ["s", "x", "z", "ch", "sh"].any(ending => singular.ends_with(ending)) {

@@ -19,6 +19,24 @@ test "spacing and plurals are forgiven" {
   expect found("chilies") == "chili" and found("taxis") == "taxi"
 }
 
+// This goes by English's endings, so it also speaks up for a word that's added to the collection.
+test "every word with an irregular plural is found by it" {
+  endings: List<(Text, Text)> = [
+    ("f", "ves"), ("fe", "ves"), ("man", "men"), ("child", "children"), ("ouse", "ice"),
+    ("oose", "eese"), ("oot", "eet"), ("ooth", "eeth"), ("us", "i"), ("is", "es"),
+  ]
+  regular: List<Text> = ["bus", "chef", "circus", "giraffe", "house", "tennis"]
+  var unknown = List<Text>()
+  for word in all_words.filter(word => not regular.has(word.name)) {
+    for (singular, plural) in endings {
+      stem = word.name.strip_suffix(singular) else continue
+      if found("{stem}{plural}") != word.name { unknown.push("{stem}{plural}") }
+    }
+  }
+
+  expect unknown == []
+}
+
 test "nothing else is taken for a word" {
   expect found(each("", " ", "s", "bea", "tiramisu", "☕")) is none
 }

@@ -2,11 +2,12 @@
 import widgets/dialog
 import ./collection { all_words }
 import ./evening { Refusal }
-import ./lookup { find_word }
+import ./lookup { begins, find_word }
 import ./referee
 import ./words { Word }
 
 const beat = 400ms
+const no_such_word = "That isn't on tonight's menu. Try another word, or pick one below."
 
 pub var draft = ""
 pub var complaint: Text? = none
@@ -41,11 +42,16 @@ fn check_draft() -> Word? {
     referee.refusal_of(word: word) returned some(_)
   }
 
+  // Nobody is told that there's no such word if they've typed one, or begun to.
+  claim if @complaint == no_such_word {
+    in_field is none and not all_words.any(word => begins(old @draft, word))
+  }
+
   word = find_word(all_words, @draft) else {
     @complaint = if @draft.is_blank() {
       "Pick a word first."
     } else {
-      "That isn't on tonight's menu. Try another word, or pick one below."
+      no_such_word
     }
 
     return none
