@@ -40,7 +40,13 @@ The owner has settled these.
 ## How to play
 
 Type a word or pick one, and press **Say it**. Enter completes half a word, and says a whole one. A
-regular plural or singular will do, unless it's also the beginning of another word.
+regular plural or singular will do, unless it's also the beginning of another word. So will CACTI,
+KNIVES, MICE, OASES, OCTOPI, SCARVES, SNOWMEN and WOLVES.
+
+If the text that you submit names no word but begins some, it's refused with "That isn't a whole word
+on tonight's menu. Did you mean HONEY?", naming the first unsaid one in the alphabet. If they've all
+been said, you're told that the first has already been said. Case, spaces and hyphens don't matter.
+A refused word costs nothing.
 
 There are 321 words, each tagged with places, uses, colors and moods. Press a tag to see the words
 that have it, or open the whole menu. The twelve ideas on the card are the words that a date with no
@@ -133,7 +139,10 @@ the page draws them is only tested.
 - **No word from an earlier round is said again,** by either of you, in any course. Any other word
   from the collection is accepted while a round is open, and a refused word changes nothing. The
   ideas after a miss and the words listed by tag leave out those that have been said. Recognizing
-  the word that you typed is only tested, and so is the message that refuses one.
+  the word that you typed is only tested, and so is the wording of a refusal.
+- **The beginning of a word is never told that there's no such word.** The word that's found for it is
+  the first unsaid one that it begins, or else the first that's been said. Telling what some text
+  begins, and naming that word in the refusal, are only tested.
 - **A match ends Drinks.** No other word ends it, unless the words run out.
 - **Dinner's courses come in order,** and each goes on until its first match or its sixth miss, unless
   you leave or the words run out. Links earn nothing in a course's first round.
@@ -203,7 +212,8 @@ It's all in site/src. The rules have no vars or views: `scoring`, `choosing`, `e
 `hearts`, `guessing`, `explaining`, `notes`, `seen`, `saved`, `closeness` and `sketch`. `price_list`
 states the table above a second time, for the claims, so a change to the points goes in both.
 `referee` holds the evening and your best, `tonight` has the state of your turn, and `app` puts the
-views together and has the claims about the whole page. To add a word, add a line to words.txt.
+views together and has the claims about the whole page. To add a word, add a line to words.txt, and
+if its plural is irregular, add that to `lookup`.
 
 The word field is Stet's combobox, and the dialogs are Stet's too. Three parts that might have
 fitted were left. extra/data_table isn't used for the bill or the guess's clues, since each is a short

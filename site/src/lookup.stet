@@ -1,8 +1,15 @@
 // Finding words from what the player types.
 import unicode
+import ./collection { Collection }
+import ./rounds { Round, was_said }
 import ./words { Word }
 
 const most_suggestions = 8
+
+const irregular_plurals: List<(Text, Text)> = [
+  ("cacti", "cactus"), ("knives", "knife"), ("mice", "mouse"), ("oases", "oasis"),
+  ("octopi", "octopus"), ("scarves", "scarf"), ("snowmen", "snowman"), ("wolves", "wolf"),
+]
 
 // Case, spaces and hyphens don't matter, so "Ice-Cream" and "icecream" are both "ice cream".
 fn letters(text: Str) -> Text {
@@ -14,8 +21,9 @@ pub fn begins(text: Str, word: Word) -> Bool {
   not typed.is_empty() and letters(word.name).starts_with(typed)
 }
 
-// Only regular plurals are known. A word that ends in i or o may take either ending.
+// A word that ends in i or o may take either ending.
 fn is_plural_of(plural: Str, singular: Str) -> Bool {
+  if irregular_plurals.any(((many, one)) => many == plural and one == singular) { return true }
   if ["s", "x", "z", "ch", "sh"].any(ending => singular.ends_with(ending)) {
     return plural == "{singular}es"
   }
@@ -38,8 +46,27 @@ pub fn find_word(menu: [Word], text: Str) -> Word? {
   })
 
   // "Suns" is more likely to be half of "sunset" than the plural of "sun".
-  is_unfinished = menu.any(other => other != word and letters(other.name).starts_with(typed))
+  is_unfinished = menu.any(other => other != word and begins(text, other))
   if is_unfinished { none } else { word }
+}
+
+// Of the words that the text begins, the first unsaid one in the alphabet. If they've all been
+// said, it's the first of them all.
+pub fn begun_word(menu: Collection, text: Str, rounds: [Round]) -> Word? {
+  claim (result is none) == not menu.any(word => begins(text, word))
+  claim if result is some(word) { menu.has(word) and begins(text, word) }
+  claim every other in menu {
+    if result is some(word) and begins(text, other) {
+      if was_said(word, rounds) {
+        was_said(other, rounds) and word.name <= other.name
+      } else {
+        was_said(other, rounds) or word.name <= other.name
+      }
+    }
+  }
+
+  menu.first_where(word => begins(text, word) and not was_said(word, rounds))
+    else menu.first_where(word => begins(text, word))
 }
 
 // Lower is a better fit, and none is no fit at all. `named` is the word that the text names.

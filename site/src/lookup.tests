@@ -1,4 +1,5 @@
 import ./collection { all_words }
+import ./helpers { round }
 
 fn found(text: Str) -> Text? { find_word(all_words, text)?.name }
 
@@ -64,6 +65,15 @@ test "no other word is found by two plurals" {
   })
 
   expect doubled.size == 0
+}
+
+test "half a word begins the first unsaid word, or else the first that's been said" {
+  rounds = [round("sun", "suitcase"), round("rainbow", "rain")]
+  expect begun_word(all_words, " Su", rounds)?.name == "sunflower"
+  expect begun_word(all_words, "suns", rounds)?.name == "sunset"
+  expect begun_word(all_words, "ICE-S", rounds)?.name == "ice skates"
+  expect begun_word(all_words, "rai", rounds)?.name == "rain"
+  expect begun_word(all_words, each("", " - ", "ain", "kniv"), rounds) is none
 }
 
 test "suggestions put names before tags, and beginnings before middles" {

@@ -30,6 +30,13 @@ fn tour(tab: BrowserTab, guesses: [Str], word: Str) -> List<Text> {
     sights.push(sight(tab))
   }
 
+  // Half of a sealed word is refused like half of any other.
+  for text in guesses[1..] {
+    tab.type("Your word", text[..2])
+    tab.click("Say it")
+    sights.push(sight(tab))
+  }
+
   tab.type("Your word", "tiramisu")
   tab.press("enter")
   sights.push(sight(tab))

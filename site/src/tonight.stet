@@ -2,8 +2,9 @@
 import widgets/dialog
 import ./collection { all_words }
 import ./evening { Refusal }
-import ./lookup { begins, find_word }
+import ./lookup { begins, begun_word, find_word }
 import ./referee
+import ./rounds { Round, was_said }
 import ./words { Word }
 
 const beat = 400ms
@@ -24,12 +25,24 @@ pub fn set_draft(text: Str) {
 }
 
 fn excuse(refusal: Refusal, word: Word) -> Text {
+  claim result != no_such_word
+
   match refusal {
     :already_said => "{word.shouted()} has already been said. Think of something new."
     :not_on_the_menu => "{word.shouted()} isn't on tonight's menu."
     :not_talking => "This isn't the moment for a word."
     :evening_is_over => "The evening is over."
   }
+}
+
+// The answer to text that names no word.
+fn why_no_word(text: Str, rounds: [Round]) -> Text {
+  claim if result == no_such_word { not all_words.any(word => begins(text, word)) }
+
+  if text.is_blank() { return "Pick a word first." }
+  word = begun_word(all_words, text, rounds) else return no_such_word
+  if was_said(word, rounds) { return excuse(:already_said, word) }
+  "That isn't a whole word on tonight's menu. Did you mean {word.shouted()}?"
 }
 
 // Returns the word in the field if it may be said, and otherwise tells the player what's wrong.
@@ -48,12 +61,7 @@ fn check_draft() -> Word? {
   }
 
   word = find_word(all_words, @draft) else {
-    @complaint = if @draft.is_blank() {
-      "Pick a word first."
-    } else {
-      no_such_word
-    }
-
+    @complaint = why_no_word(@draft, referee.seen.rounds)
     return none
   }
 
