@@ -116,3 +116,29 @@ test "going back undoes no miss, waiter or guess, and counts none twice" {
     tab.reload()
   }
 }
+
+fn is_asking(tab: BrowserTab) -> Bool { tab.is_visible("Call it a night?") }
+
+test "a question that was left open doesn't end a new date, or a later round" {
+  (later, round) = each(
+    (Saved { ..dot_after([]), partner: :chip }, "Round 1"),
+    (dot_after(["beach", "honey"]), "Round 3"),
+  )
+  tab = meet_dot(said: ["beach"])
+  tab.click("Call it a night")
+  come_back_to(tab, later)
+  wait(1s)
+  expect not is_asking(tab) and tab.texts(css(".eyebrow")) == [round]
+}
+
+test "the question stays open while the player looks at another tab" {
+  tab = meet_dot(said: ["beach"])
+  tab.click("Call it a night")
+  tab.hide()
+  tab.store(:local, "best", "15")
+  tab.show()
+  wait(1s)
+  expect is_asking(tab)
+  tab.click("Get the bill")
+  expect tab.count(css(".receipt")) == 1
+}
