@@ -142,3 +142,47 @@ test "the question stays open while the player looks at another tab" {
   tab.click("Get the bill")
   expect tab.count(css(".receipt")) == 1
 }
+
+// Each pair differs in just one way. In the first, that's a secret, so the screens are the same.
+fn small_changes() -> List<(Saved, Saved)> {
+  drinks = dot_after(["beach"])
+  dinner = Saved.of(:dot, dinner_after(["beach"]))
+  between_courses = Saved.of(:dot, dinner_after(["beach", "pancake"]))
+  [
+    (drinks, Saved { ..drinks, enthusiasms: [:city, :waking, :brown, :busy] }),
+    (drinks, Saved { ..drinks, partner: :chip }),
+    (drinks, Saved { ..drinks, said: ["ghost"] }),
+    (drinks, Saved { ..drinks, is_over: true }),
+    (drinks, dinner),
+    (dinner, Saved { ..dinner, waiter: [false, true] }),
+    (dinner, Saved { ..dinner, stage: :guessing }),
+    (between_courses, Saved { ..between_courses, stage: :talking }),
+  ]
+}
+
+test "nothing that was begun for one evening is done to another, however alike they are" {
+  set_time_limit(5m)
+  changes = small_changes()
+  (earlier, later) = changes[each(0..changes.size)]
+  tab = resume(earlier)
+  if tab.is_visible("Say it") and each(false, true) {
+    tab.type("Your word", "yoga")
+    tab.press("enter")
+    wait(500ms)
+  } else {
+    tab.click("Call it a night")
+    expect is_asking(tab)
+  }
+
+  come_back_to(tab, later)
+  wait(2s)
+  expect not is_asking(tab)
+  expect json.decode<Saved>(tab.stored(:tab, "evening") else "").replay() == later.replay()
+
+  // The player can still be asked about the evening that's there now.
+  if tab.is_visible("Call it a night") {
+    tab.click("Call it a night")
+    tab.click(css("dialog .primary"))
+    expect not tab.is_visible("Call it a night") and not is_asking(tab)
+  }
+}
