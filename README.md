@@ -61,7 +61,8 @@ tab has its own evening, which outlasts a reload and goes when the tab is closed
 never undoes a round.
 
 Once you've called it a night, **Another date** is in view, or at dinner the guess's question, however
-small the window or long the evening.
+small the window or long the evening. If the evening changes in any way while "Call it a night?" is
+open, as it can if you play on at another address and go Back, the question closes and ends nothing.
 
 All of every receipt, and of dinner's bill, is on its paper with text of up to 32 pixels in a page
 from 320 pixels wide, and with ordinary text from 195. Where that's tight, a line's reason goes under
@@ -127,13 +128,17 @@ the page draws them is only tested.
 - **The page keeps the date to its word.** It can't swap your date for another while the evening
   lasts. It plays a round only with the word that it found in the field, and calls it a night only
   once you've agreed. The choice of Drinks or Dinner is fixed after the first word.
+- **Calling it a night ends only the evening that it's given a snapshot of,** and only if nothing in it
+  has changed since. That the snapshot is taken as you're asked, and that the question closes by
+  itself, are only tested.
 - **A saved evening comes back as it was,** with its sealed word, and a dinner's course, waiter and
   guess. After an update to the collection, it comes back with the words that you both said, or not
   at all.
 - **The code that draws the page is told no secret.** If the same words have been said and you've
   taken the same steps, it's told the same things, whatever your date's enthusiasms and sealed word.
   That lasts until the evening is over, which at dinner is when your guess is in. A dinner has no
-  total until then.
+  total until then. It can also tell whether the evening has changed between two snapshots, but the
+  compiler doesn't let it look inside one.
 - **Another date has its own enthusiasms.** They come from a new draw of one place, one use, one
   color and one mood, which may repeat some of the last date's by chance.
 - **No word from an earlier round is said again,** by either of you, in any course. Any other word

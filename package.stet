@@ -8,6 +8,6 @@ limits site
   only site/src/referee may use Storage
 
   // These are all that the referee offers. Each has claims, which anything new would need too.
-  only site/src/referee may use site/src/referee.stet except site/src/referee.seen, site/src/referee.refusal_of, site/src/referee.say, site/src/referee.leave, site/src/referee.meet_someone_new, site/src/referee.switch_to, site/src/referee.ask_waiter, site/src/referee.move_on, site/src/referee.pick, site/src/referee.hand_in, site/src/referee.best, site/src/referee.shows_new_best
+  only site/src/referee may use site/src/referee.stet except site/src/referee.seen, site/src/referee.snapshot, site/src/referee.refusal_of, site/src/referee.say, site/src/referee.leave, site/src/referee.meet_someone_new, site/src/referee.switch_to, site/src/referee.ask_waiter, site/src/referee.move_on, site/src/referee.pick, site/src/referee.hand_in, site/src/referee.best, site/src/referee.shows_new_best
 
 ui site/

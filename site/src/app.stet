@@ -28,7 +28,7 @@ claim never uses referee.catch_up except [referee.saved]
 
 // A round is played only with the word that was in the field, and nobody leaves without agreeing.
 claim before referee.say(word) { tonight.check_draft returned some(word) }
-claim before referee.leave() { dialog.confirm returned true }
+claim before referee.leave(_) { dialog.confirm returned true }
 
 view Page() {
   <div class="restaurant dark">

@@ -6,11 +6,15 @@ import ./courses { Plan }
 import ./evening { Evening, Refusal, keeps_its_word }
 import ./guessing { with_pick }
 import ./hearts { raise_best, total_hearts }
-import ./partners { random_enthusiasms, random_partner }
+import ./partners { Partner, random_enthusiasms, random_partner }
 import ./saved { Saved }
 import ./seen { Seen }
 import ./tags { Tag }
 import ./words { Word }
+
+// The evening as it stood at one moment, secrets and all. Other files can't look inside one, and
+// can only tell whether two are the same.
+pub type Snapshot { partner: Partner, evening: Evening }
 
 // Each tab has a date of its own, so two tabs can't talk over each other.
 live saved = storage.slot<Saved?>("evening", none, area: :tab, on.outside_change: catch_up())
@@ -73,6 +77,12 @@ fn catch_up() {
 
 fn new_evening(plan: Plan) -> Evening { Evening(all_words, random_enthusiasms(), plan: plan) }
 
+pub fn snapshot() -> Snapshot {
+  claim result.partner == @partner and result.evening == @evening
+
+  Snapshot { partner: @partner, evening: @evening }
+}
+
 pub fn refusal_of(word: Word) -> Refusal? {
   // This ties the answer to `gives_nothing_away`, so that it can't come to depend on a secret.
   claim result == @evening.refusal_of(word)
@@ -111,12 +121,19 @@ pub fn move_on() {
   @evening.move_on()
 }
 
-pub fn leave() {
-  claim @evening.stage is :guessing | :over and @evening.rounds == old @evening.rounds
-  claim @evening.is_over() == (@evening.plan == :drinks or (old @evening).is_over())
+// Only the evening that the player was asked about is ended, and only as it stood then.
+pub fn leave(asked_about: Snapshot) {
+  claim if asked_about.partner == @partner and asked_about.evening == old @evening {
+    @evening.stage is :guessing | :over
+      and @evening.rounds == old @evening.rounds
+      and @evening.is_over() == (@evening.plan == :drinks or (old @evening).is_over())
+  } else {
+    identical(@evening, old @evening)
+  }
+
   claim keeps_its_word(old @evening, @evening)
 
-  @evening.leave()
+  if asked_about == snapshot() { @evening.leave() }
 }
 
 pub fn pick(tag: Tag) {

@@ -73,7 +73,7 @@ pub action speak() {
   skip if running
 
   word = check_draft() else return
-  before = copy referee.seen
+  before = referee.snapshot()
 
   // On a phone the table may be off the screen, and the smile would be missed.
   Window.scroll_into_view("scene")
@@ -85,7 +85,7 @@ pub action speak() {
   @countdown = none
 
   // If the page was left during the count, the word may be for a round that's been played since.
-  if referee.seen != before { return }
+  if referee.snapshot() != before { return }
   @draft = ""
   referee.say(word) catch refusal { @complaint = excuse(refusal, word) }
 }
@@ -99,15 +99,23 @@ pub action ask_to_leave() {
       ("Finished courses keep their hearts, and you still get to guess.", "Go to the guess")
   }
 
+  asked_about = referee.snapshot()
   is_sure =
     await dialog.confirm("Call it a night?", detail: detail, accept: accept, decline: "Stay")
   if not is_sure { return }
-  referee.leave()
+  referee.leave(asked_about)
   Window.focus("turn")
 
   // The focus alone may scroll to the middle of a long napkin or card, and what comes next is at
   // its top.
   Window.scroll_to("turn")
+}
+
+// The Back button can bring back an open question, about an evening that has moved on since.
+task withdraw_question {
+  restart on referee.snapshot()
+
+  ask_to_leave.stop()
 }
 
 pub fn move_on() {
