@@ -1,4 +1,5 @@
 """Opens the built site in Chromium, for what Stet's test tabs can't set up."""
+import base64
 import functools
 import http.server
 import json
@@ -91,3 +92,9 @@ class Tab:
                   width=width, height=800, deviceScaleFactor=1, mobile=False)
         self.send("Page.setFontSizes", fontSizes=dict(standard=text_size))
         assert self.call("() => getComputedStyle(document.documentElement).fontSize") == f"{text_size}px"
+
+    def print(self, inches):
+        """Returns the page as a PDF, with its backgrounds."""
+        reply = self.send("Page.printToPDF", paperWidth=inches[0], paperHeight=inches[1],
+                          printBackground=True)
+        return base64.b64decode(reply["data"])
