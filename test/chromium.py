@@ -55,11 +55,11 @@ class Tab:
         self.browser.stdin.write(json.dumps(command).encode() + b"\0")
         self.browser.stdin.flush()
         while True:
-            while b"\0" not in self.unread:
-                more = self.browser.stdout.read1()
-                assert more, "Chromium has gone"
-                self.unread += more
-            message, self.unread = self.unread.split(b"\0", 1)
+            chunks = [self.unread]
+            while b"\0" not in chunks[-1]:
+                chunks.append(self.browser.stdout.read1())
+                assert chunks[-1], "Chromium has gone"
+            message, self.unread = b"".join(chunks).split(b"\0", 1)
             reply = json.loads(message)
             if "id" in reply:
                 assert "result" in reply, reply

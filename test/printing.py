@@ -9,14 +9,15 @@ import sys
 import zlib
 
 from chromium import Tab
-from evenings import drinks
+from evenings import THREE_COURSES, WHOLE_MENU, dinner, drinks
 
 PAPERS = {"A4": (8.27, 11.69), "Letter": (8.5, 11)}
 
 # None of these styles moves anything. A drawing's `shape` is its height over its width.
 PAINT_PARTS = """() => [...document.querySelectorAll(`
-  .restaurant > header, .scene, .reaction, #turn .row, svg[id^=napkin], .trail,
-  #bill > :is(h2, p), .receipt
+  .restaurant > header, .scene, .reaction, .menu-card, .guess-card, .scoreboard:has(+ .row),
+  .dinner-bill, #turn .row, svg[id^=napkin], .trails > *, #bill > :is(h2, h3, p), .keepsake button,
+  .receipt
 `)].map((part, at) => {
   part.style.cssText = `background: rgb(1 2 ${at}); border-radius: 0; box-shadow: none; mask: none`
   const drawing = part.viewBox?.baseVal
@@ -29,9 +30,12 @@ PAINT_PARTS = """() => [...document.querySelectorAll(`
 
 def sheets(pdf):
     """Each sheet's drawing commands, as lists of words."""
+    streams = {
+        head[1]: pdf[head.end():head.end() + int(head[2])]
+        for head in re.finditer(rb"\n(\d+) 0 obj\n<</Filter /FlateDecode\n/Length (\d+)>> stream\n", pdf)
+    }
     for number in re.findall(rb"/Contents (\d+) 0 R", pdf):
-        start = re.search(rb"\n%s 0 obj\n.*?stream\n" % number, pdf, re.S).end()
-        yield [line.split() for line in zlib.decompressobj().decompress(pdf[start:]).splitlines()]
+        yield [line.split() for line in zlib.decompress(streams[number]).splitlines()]
 
 
 def painted(commands):
@@ -95,5 +99,17 @@ with Tab() as tab:
         count = said.count(",") + 1
         names = check(tab, f"{count} rounds", drinks(said))
         assert "napkin" in names and "trail" in names and names.count("receipt light") == count
+
+    # Each length of evening puts the ends of the sheets somewhere else.
+    for count in [1, 9, 15, 16, 33]:
+        said = ", ".join(WHOLE_MENU.split(", ")[:count])
+        check(tab, f"{count} rounds", drinks(said))
+
+    check(tab, "the whole menu", drinks(WHOLE_MENU))
+    for count in [2, 11]:
+        bill = dinner(", ".join(THREE_COURSES.split(", ")[:count]))
+        check(tab, f"dinner's bill after {count}", bill)
+        for stage in ["napkin", "guessing"] + (["talking"] if count < 11 else []):
+            check(tab, f"dinner, {stage} after {count}", dict(bill, stage=stage, is_over=False, guess=[]))
 
 sys.exit("\n".join(failures) or None)
