@@ -68,6 +68,10 @@ All of every receipt, and of dinner's bill, is on its paper with text of up to 3
 from 320 pixels wide, and with ordinary text from 195. Where that's tight, a line's reason goes under
 its tag.
 
+The page prints as one column, in a narrow screen's order, with nothing over anything else. A napkin
+of more than about fourteen rounds goes on to another sheet. Your own word's part of a receipt is
+printed if it's open.
+
 ### Dinner
 
 - **There are three courses:** starter, main and dessert. Each ends at a match or its sixth miss, and
@@ -200,6 +204,8 @@ These are only tested:
   pairs of a width and a size of text.
 - That what comes next is in view after you call it a night, for short and long evenings in a dozen
   sizes of window.
+- That the page prints whole and in order. That's read from PDFs, upright on A4 and Letter, for
+  dinner's screens and for Drinks of up to 161 rounds.
 - That the best total is saved, shared between tabs and called new at the right time. Taking the
   higher of two totals is proved. Browsers have no lock on storage, so if two tabs finish within a
   few milliseconds, the higher may be lost until its bill is reloaded.

@@ -43,7 +43,8 @@ h3 {
   content: "♥\FE0E";
 }
 
-@media (prefers-reduced-motion: reduce) {
+/* A printout mustn't catch the napkin half drawn. */
+@media print, (prefers-reduced-motion: reduce) {
   * {
     animation: none !important;
     transition: none !important;

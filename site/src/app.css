@@ -48,7 +48,7 @@ main {
   }
 }
 
-@media (width < 54rem) {
+@media print, (width < 54rem) {
   .restaurant {
     max-width: 40rem;
   }
@@ -66,5 +66,17 @@ main {
     font-size: 0.8rem;
     line-height: 1.15;
     white-space: normal;
+  }
+}
+
+/* When a napkin moves to the next sheet, a grid may leave what follows it where it was. So on paper,
+   nothing that holds a napkin is a grid. */
+@media print {
+  main {
+    display: block;
+  }
+
+  #turn {
+    margin-block: 1rem;
   }
 }

@@ -56,7 +56,7 @@ h2 {
 }
 
 /* A narrow receipt is so long that a tilt could take its ends off the page. */
-@media (width >= 19rem) {
+@media screen and (width >= 19rem) {
   .receipt:nth-child(odd) { rotate: -0.6deg }
   .receipt:nth-child(even) { rotate: 0.6deg }
 }
@@ -174,4 +174,26 @@ summary {
   .receipt h3 { font-size: min(1.5rem, 9vw) }
   .items { column-gap: 0.2rem }
   .items span { grid-area: 2 / 1 / auto / -1; padding-inline-start: 1ch }
+}
+
+/* See the note on printing in app.css. */
+@media print {
+  .course,
+  .keepsake,
+  .receipts {
+    display: block;
+  }
+
+  h2,
+  .course-title {
+    break-after: avoid;
+  }
+
+  .keepsake :global(button) { display: flex; margin: 0.9rem auto }
+
+  .receipt {
+    max-width: 21.5rem;
+    margin: 0 auto 1.5rem;
+    break-inside: avoid;
+  }
 }

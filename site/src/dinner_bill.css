@@ -6,6 +6,7 @@
   font: 0.85rem / 1.5 ui-monospace, Menlo, Consolas, "Liberation Mono", monospace;
   mask: conic-gradient(from -45deg at bottom, #0000, #000 1deg 89deg, #0000 90deg) 50% / 14px 100%;
   overflow-wrap: anywhere;
+  break-inside: avoid;
   animation: slide-in 0.6s ease-out;
 }
 

@@ -22,3 +22,9 @@ button:not(.primary) {
 button:not(.primary):hover {
   background: rgb(255 255 255 / 0.18);
 }
+
+/* See the note on printing in app.css. */
+@media print {
+  section { display: block }
+  .row { margin-block: 1.25rem }
+}

@@ -45,6 +45,7 @@ li {
   gap: 0.5rem;
   padding: 0.2rem 0;
   border-top: 1px solid #eadcc5;
+  break-inside: avoid;
 }
 
 .said {

@@ -90,8 +90,14 @@ header {
 }
 
 .offered {
-  max-height: 20.5rem;
   margin: -3px;
   padding: 3px;
-  overflow-y: auto;
+}
+
+/* Paper can't be scrolled. */
+@media screen {
+  .offered {
+    max-height: 20.5rem;
+    overflow-y: auto;
+  }
 }

@@ -16,6 +16,15 @@ svg {
   animation: appear 0.4s backwards;
 }
 
+/* At this width, fourteen rounds fit on one sheet. A longer napkin goes on to the next. */
+@media print {
+  svg {
+    max-width: 440px;
+    margin-inline: auto;
+    box-shadow: none;
+  }
+}
+
 @keyframes slide-in {
   from { translate: 0 2rem; opacity: 0 }
 }

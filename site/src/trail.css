@@ -31,6 +31,7 @@ li {
   letter-spacing: 0.04em;
   line-height: 1.35;
   text-align: center;
+  break-inside: avoid;
 }
 
 small {
