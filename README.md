@@ -15,14 +15,6 @@ been tried only in Chromium.
     stet prove           # proves the claims
     stet release         # writes the site to site/dist
 
-## Open question
-
-- **Should a course's napkin have its notes before the guess?** "Write the reason on the napkin" asks
-  for notes at Drinks and Dinner alike, but until the guess is in, only the date's spoken words may
-  tell you about their enthusiasms. A heart would hand you an answer, and so would a bare tag: the
-  opening word's note is always one of the four. So that rule was kept, and dinner's notes wait for
-  the bill.
-
 ## Limits
 
 The owner has settled these.
@@ -36,6 +28,11 @@ The owner has settled these.
 - **An update may drop an evening.** If a change to the words or the points would have altered a
   round that's been played, a reload begins a new evening, and doesn't say why.
 - **Another date doesn't ask first.** One press discards the napkin and the bill.
+- **A course's napkin has no notes until the guess is in,** since they'd give its answers away.
+- **An enthusiasm may be on none of the date's words,** and then that guess is mostly luck.
+- **Two tabs that finish in the same instant may race for the best.** Browsers have no lock on
+  storage, so the higher total may be lost until its bill is reloaded.
+- **The notes are small on a narrow phone,** and the whole menu is cramped on one that's held sideways.
 
 ## How to play
 
@@ -207,8 +204,7 @@ These are only tested:
 - That the page prints whole and in order. That's read from PDFs, upright on A4 and Letter, for
   dinner's screens and for Drinks of up to 161 rounds.
 - That the best total is saved, shared between tabs and called new at the right time. Taking the
-  higher of two totals is proved. Browsers have no lock on storage, so if two tabs finish within a
-  few milliseconds, the higher may be lost until its bill is reloaded.
+  higher of two totals is proved.
 - That the evening is saved after each change, survives being written as JSON, and is read again
   after a reload or the Back button.
 - That the date's answer links to both words, which is tried for the second round alone.
@@ -225,6 +221,9 @@ states the table above a second time, for the claims, so a change to the points 
 `referee` holds the evening and your best, `tonight` has the state of your turn, and `app` puts the
 views together and has the claims about the whole page. To add a word, add a line to words.txt, and
 if its plural is irregular, add that to `lookup`.
+
+The scripts in test/ drive Chromium themselves, since Stet's test tabs can't change the size of text
+or split a page into sheets.
 
 The word field is Stet's combobox, and the dialogs are Stet's too. Three parts that might have
 fitted were left. extra/data_table isn't used for the bill or the guess's clues, since each is a short
