@@ -32,7 +32,7 @@ The owner has settled these.
 - **An enthusiasm may be on none of the date's words,** and then that guess is mostly luck.
 - **Two tabs that finish in the same instant may race for the best.** Browsers have no lock on
   storage, so the higher total may be lost until its bill is reloaded.
-- **The notes are small on a narrow phone,** and the whole menu is cramped on one that's held sideways.
+- **The notes are small on a narrow phone,** and the whole menu is cramped on a sideways one.
 
 ## How to play
 
@@ -129,9 +129,9 @@ the page draws them is only tested.
 - **The page keeps the date to its word.** It can't swap your date for another while the evening
   lasts. It plays a round only with the word that it found in the field, and calls it a night only
   once you've agreed. The choice of Drinks or Dinner is fixed after the first word.
-- **Calling it a night ends only the evening that it's given a snapshot of,** and only if nothing in it
-  has changed since. That the snapshot is taken as you're asked, and that the question closes by
-  itself, are only tested.
+- **Calling it a night ends nothing if the evening has changed** in any way since the page took a
+  snapshot of it. That the snapshot is taken as you're asked, and that the question closes by itself,
+  are only tested.
 - **A saved evening comes back as it was,** with its sealed word, and a dinner's course, waiter and
   guess. After an update to the collection, it comes back with the words that you both said, or not
   at all.
@@ -146,9 +146,9 @@ the page draws them is only tested.
   from the collection is accepted while a round is open, and a refused word changes nothing. The
   ideas after a miss and the words listed by tag leave out those that have been said. Recognizing
   the word that you typed is only tested, and so is the wording of a refusal.
-- **The beginning of a word is never told that there's no such word.** The word that's found for it is
-  the first unsaid one that it begins, or else the first that's been said. Telling what some text
-  begins, and naming that word in the refusal, are only tested.
+- **Half a word never gets "That isn't on tonight's menu".** The word that's found for it is the first
+  unsaid one that it begins, or else the first that's been said. Telling which words your text
+  begins, and naming the one that was found, are only tested.
 - **A match ends Drinks.** No other word ends it, unless the words run out.
 - **Dinner's courses come in order,** and each goes on until its first match or its sixth miss, unless
   you leave or the words run out. Links earn nothing in a course's first round.

@@ -91,7 +91,8 @@ class Tab:
         self.send("Emulation.setDeviceMetricsOverride",
                   width=width, height=800, deviceScaleFactor=1, mobile=False)
         self.send("Page.setFontSizes", fontSizes=dict(standard=text_size))
-        assert self.call("() => getComputedStyle(document.documentElement).fontSize") == f"{text_size}px"
+        in_use = self.call("() => getComputedStyle(document.documentElement).fontSize")
+        assert in_use == f"{text_size}px"
 
     def print(self, inches):
         """Returns the page as a PDF, with its backgrounds."""

@@ -41,7 +41,8 @@ FIND_FAULTS = """() => {
 SIZES = [(195, 16), (240, 16)] + [
     (width, text_size)
     for text_size in [16, 24, 32]
-    for width in [320, 360, 390, 1280] + [ems * text_size - less for ems in [19, 30, 54] for less in [0, 1]]
+    for width in [320, 360, 390, 1280]
+    + [ems * text_size - less for ems in [19, 30, 54] for less in [0, 1]]
 ]
 
 LAST_POINTS = """() => [...document.querySelectorAll(".receipt:last-child > .items b:last-child")]

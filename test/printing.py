@@ -30,10 +30,8 @@ PAINT_PARTS = """() => [...document.querySelectorAll(`
 
 def sheets(pdf):
     """Each sheet's drawing commands, as lists of words."""
-    streams = {
-        head[1]: pdf[head.end():head.end() + int(head[2])]
-        for head in re.finditer(rb"\n(\d+) 0 obj\n<</Filter /FlateDecode\n/Length (\d+)>> stream\n", pdf)
-    }
+    heads = re.finditer(rb"\n(\d+) 0 obj\n<</Filter /FlateDecode\n/Length (\d+)>> stream\n", pdf)
+    streams = {head[1]: pdf[head.end():head.end() + int(head[2])] for head in heads}
     for number in re.findall(rb"/Contents (\d+) 0 R", pdf):
         yield [line.split() for line in zlib.decompress(streams[number]).splitlines()]
 
@@ -110,6 +108,7 @@ with Tab() as tab:
         bill = dinner(", ".join(THREE_COURSES.split(", ")[:count]))
         check(tab, f"dinner's bill after {count}", bill)
         for stage in ["napkin", "guessing"] + (["talking"] if count < 11 else []):
-            check(tab, f"dinner, {stage} after {count}", dict(bill, stage=stage, is_over=False, guess=[]))
+            earlier = dict(bill, stage=stage, is_over=False, guess=[])
+            check(tab, f"dinner, {stage} after {count}", earlier)
 
 sys.exit("\n".join(failures) or None)

@@ -72,7 +72,8 @@ spec fn have_gone_alike(one: Evening, other: Evening) -> Bool {
 }
 
 // Two dates who have said the same words can't be told apart while their evenings last, whatever
-// their enthusiasms and sealed words. There's a claim here for each thing that `referee` tells.
+// their enthusiasms and sealed words. There's a claim here for each thing that `referee` tells,
+// apart from its snapshots, which can't be read.
 pub proof fn gives_nothing_away(partner: Partner, one: Evening, other: Evening, word: Word) {
   require have_gone_alike(one, other) and not one.is_over()
 
