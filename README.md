@@ -33,6 +33,8 @@ The owner has settled these.
 - **Two tabs that finish in the same instant may race for the best.** Browsers have no lock on
   storage, so the higher total may be lost until its bill is reloaded.
 - **The notes are small on a narrow phone,** and the whole menu is cramped on a sideways one.
+- **Printing with background graphics on** puts the list of words in dark ink on a dark page.
+- **A typed word and its refusal stay on the card** when Back brings a changed evening.
 
 ## How to play
 
