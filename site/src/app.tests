@@ -1,7 +1,6 @@
 import json
 import test_tabs { BrowserTab, css, open_tab, wait }
 import ./collection { all_words }
-import ./evening { Evening }
 import ./helpers
 import ./saved { Saved }
 import ./visits { meet_dot, resume, say }
@@ -104,9 +103,8 @@ test "a damaged save starts a new evening" {
 }
 
 test "adding a word to the collection doesn't turn a saved match into a miss" {
-  var evening =
-    Evening(all_words.filter(word => word.name != "pancake"), [:cafe, :waking, :black, :busy])
-  for name in ["beach", "coconut"] { evening.say(helpers.word(name)) }
+  menu = all_words.filter(word => word.name != "pancake")
+  evening = helpers.drinks_after(["beach", "coconut"], menu: menu)
   expect evening.is_matched()
 
   // With PANCAKE on the menu, Dot wouldn't have said COCONUT, so that evening can't be resumed.

@@ -1,4 +1,5 @@
 import test_tabs { BrowserTab, css }
+import ./helpers { dot_loves }
 import ./saved { Saved }
 import ./visits { long_evening, meet_dot, resume, say }
 
@@ -16,7 +17,7 @@ test "the enthusiasms and the bill stay hidden until the evening is over" {
   tab = meet_dot(said: ["beach"])
   expect tab.count(css("#bill")) == 0
   say(tab, "pancake")
-  expect tab.texts(css("#bill .confession b")) == ["cafe", "waking", "black", "busy"]
+  expect tab.texts(css("#bill .confession b")) == dot_loves.map(tag => Text(tag.name))
   expect tab.count(css(".receipt")) == 2
   expect on_receipt(tab, 2, ".stamp") == ["You said it too"]
 }

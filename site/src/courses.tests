@@ -1,6 +1,5 @@
-import ./collection { all_words }
 import ./evening { Evening, Refusal }
-import ./helpers { dinner_after, slow_starter, three_courses, word }
+import ./helpers { dinner_after, drinks_after, slow_starter, three_courses, word }
 
 fn heard_in(course: Course, evening: Evening) -> Text {
   rounds_in(course, evening.rounds).map(round => round.theirs.name).join(" ")
@@ -35,7 +34,7 @@ test "no word is said over a napkin, and none comes back from an earlier course"
 }
 
 test "the plan can be switched until the first word, and the date stays the same" {
-  var evening = Evening(all_words, [:cafe, :waking, :black, :busy])
+  var evening = drinks_after([])
   evening.switch_to(:dinner)
   expect evening == dinner_after([])
   evening.say(word("beach"))

@@ -4,7 +4,7 @@ import json
 import test_tabs { BrowserTab, css, wait }
 import ./helpers { dinner_after, three_courses, word }
 import ./saved { Saved }
-import ./visits { long_evening, meet_dot, resume, say }
+import ./visits { long_evening, meet_dot, resume, saved_drinks, say }
 
 with test_tabs
 
@@ -15,13 +15,9 @@ fn come_back_to(tab: BrowserTab, later: Saved) {
   wait(10ms)
 }
 
-fn dot_after(take said: List<Text>) -> Saved {
-  Saved { partner: :dot, enthusiasms: [:cafe, :waking, :black, :busy], said }
-}
-
 test "going back doesn't give a second try at a word that the date has already said" {
   tab = meet_dot(said: ["beach"])
-  come_back_to(tab, dot_after(["beach", "ghost", "bat"]))
+  come_back_to(tab, saved_drinks(["beach", "ghost", "bat"]))
   say(tab, "pancake")
   expect tab.texts(css(".complaint")) == ["PANCAKE has already been said. Think of something new."]
   expect tab.texts(css(".trail .yours")) == ["BEACH", "GHOST", "BAT"]
@@ -34,11 +30,11 @@ fn sight(tab: BrowserTab) -> List<Text> {
 
 test "whatever was saved meanwhile, going back shows what a reload would, and loses none of it" {
   set_time_limit(5m)
-  earlier = each(dot_after([]), dot_after(["beach"]), dot_after(["beach", "pancake"]))
+  earlier = each(saved_drinks([]), saved_drinks(["beach"]), saved_drinks(["beach", "pancake"]))
   later = each(
-    dot_after(["beach", "ghost", "bat"]),
-    dot_after(["beach", "coconut", "croissant"]),
-    Saved { ..dot_after(["beach"]), is_over: true },
+    saved_drinks(["beach", "ghost", "bat"]),
+    saved_drinks(["beach", "coconut", "croissant"]),
+    saved_drinks(["beach"], is_over: true),
     Saved { ..long_evening, said: [] },
     long_evening,
   )
@@ -81,7 +77,7 @@ test "the evening on the page isn't lost if the tab's storage is cleared" {
 // One dinner as it was saved at seven moments, from the choice to the bill.
 fn moments_of_dinner() -> List<Saved> {
   var evening = dinner_after(three_courses[..3])
-  var moments = [dot_after([]), Saved.of(:dot, dinner_after(three_courses[..2]))].list()
+  var moments = [saved_drinks([]), Saved.of(:dot, dinner_after(three_courses[..2]))].list()
   moments.push(Saved.of(:dot, evening))
   evening.ask_waiter()
   moments.push(Saved.of(:dot, evening))
@@ -121,8 +117,8 @@ fn is_asking(tab: BrowserTab) -> Bool { tab.is_visible("Call it a night?") }
 
 test "a question that was left open doesn't end a new date, or a later round" {
   (later, round) = each(
-    (Saved { ..dot_after([]), partner: :chip }, "Round 1"),
-    (dot_after(["beach", "honey"]), "Round 3"),
+    (Saved { ..saved_drinks([]), partner: :chip }, "Round 1"),
+    (saved_drinks(["beach", "honey"]), "Round 3"),
   )
   tab = meet_dot(said: ["beach"])
   tab.click("Call it a night")
@@ -145,7 +141,7 @@ test "the question stays open while the player looks at another tab" {
 
 // Each pair differs in just one way. In the first, that's a secret, so the screens are the same.
 fn small_changes() -> List<(Saved, Saved)> {
-  drinks = dot_after(["beach"])
+  drinks = saved_drinks(["beach"])
   dinner = Saved.of(:dot, dinner_after(["beach"]))
   between_courses = Saved.of(:dot, dinner_after(["beach", "pancake"]))
   [

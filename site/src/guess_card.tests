@@ -1,5 +1,5 @@
 import test_tabs { css }
-import ./helpers { dinner_after, three_courses }
+import ./helpers { dinner_after, dot_loves, three_courses }
 import ./visits { dine, guess, leave_dinner }
 
 with test_tabs
@@ -43,12 +43,11 @@ test "the player can call it a night between courses, and a reload doesn't bring
 
 test "the date's face and remark show how many guesses were right" {
   right = each(0..=4)
-  truth: List<Tag> = [:cafe, :waking, :black, :busy]
   wrong: List<Tag> = [:sky, :art, :red, :lazy]
   tab = dine(["coffee"])
   leave_dinner(tab)
   expect tab.name_of(css(".scene > svg")) == "Dot across the table, looking nervous"
-  guess(tab, truth[..right] + wrong[right..])
+  guess(tab, dot_loves[..right] + wrong[right..])
   expect tab.name_of(css(".scene > svg")) == "Dot across the table, with a smile of {25 * right}%"
   expect tab.has_text(
     css(".remark"),

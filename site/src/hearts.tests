@@ -1,4 +1,4 @@
-import ./helpers { dinner_after, slow_starter, three_courses, word }
+import ./helpers { dinner_after, dot_loves, slow_starter, three_courses, word }
 import ./tags { Tag }
 
 fn by_course(rounds: [Round]) -> List<Int> {
@@ -44,7 +44,7 @@ test "a guess counts once all four are handed in, and then it can't be changed" 
   evening.change_guess([:cafe, :waking, :white, :cozy])
   evening.hand_in()
   expect total_hearts(evening) == 21 and most_hearts == 42
-  evening.change_guess([:cafe, :waking, :black, :busy])
+  evening.change_guess(dot_loves)
   evening.leave()
   evening.hand_in()
   expect total_hearts(evening) == 21
@@ -59,6 +59,4 @@ test "a player who leaves keeps the hearts of the finished courses" {
   expect by_course(evening.rounds) == [9, 0, 0] and total_hearts(evening) == 18
 }
 
-test "naming every tag is no way to guess right" {
-  expect count_right(Tag.all, [:cafe, :waking, :black, :busy]) == 0
-}
+test "naming every tag is no way to guess right" { expect count_right(Tag.all, dot_loves) == 0 }

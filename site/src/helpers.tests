@@ -1,6 +1,7 @@
 import ./collection
 import ./evening { Evening }
 import ./rounds { Round }
+import ./tags { Tag }
 import ./words { Word }
 
 pub fn word(name: Str) -> Word { collection.named(name) else panic("{name} isn't a word") }
@@ -9,10 +10,24 @@ pub fn round(yours: Str, theirs: Str) -> Round {
   Round { yours: word(yours), theirs: word(theirs) }
 }
 
-// Dinner with Dot, who loves the cafe, waking, black and being busy. It moves on from each napkin
-// that has a word after it, and asks the waiter in the rounds at these positions.
+// Most tests meet Dot, who opens with COFFEE.
+pub const dot_loves: List<Tag> = [:cafe, :waking, :black, :busy]
+
+pub fn drinks_after(
+  names: [Text],
+  enthusiasms: List<Tag> = dot_loves,
+  menu: List<Word> = collection.all_words,
+) -> Evening {
+  play(Evening(menu, enthusiasms), names, [])
+}
+
 pub fn dinner_after(names: [Text], waiter_at: List<Int> = []) -> Evening {
-  var evening = Evening(collection.all_words, [:cafe, :waking, :black, :busy], plan: :dinner)
+  play(Evening(collection.all_words, dot_loves, plan: :dinner), names, waiter_at)
+}
+
+// This moves on from each napkin that has a word after it, and asks the waiter in the rounds at
+// these positions.
+fn play(take evening: Evening, names: [Text], waiter_at: [Int]) -> Evening {
   for at, name in names {
     evening.move_on()
     if waiter_at.has(at) { evening.ask_waiter() }
@@ -37,7 +52,7 @@ pub const fourteen_misses: List<Text> =
 
 // The player dodges a match for as long as there's another word to say.
 pub fn longest_evening() -> Evening {
-  var evening = Evening(collection.all_words, [:cafe, :waking, :black, :busy])
+  var evening = drinks_after([])
   while not evening.is_over() {
     for word in collection.all_words.filter(word => evening.refusal_of(word) is none).reversed() {
       var attempt = copy evening

@@ -1,6 +1,6 @@
 // Where the notes land, as a real browser draws them.
 import test_tabs { BoundingBox, BrowserTab, css }
-import ./helpers { longest_evening }
+import ./helpers { dot_loves, longest_evening }
 import ./rounds { Round }
 import ./saved { Saved }
 import ./sketch { napkin_width, start, stop_for }
@@ -64,7 +64,7 @@ fn expect_clear_notes(tab: BrowserTab, rounds: [Round]) {
 test "a note stays small, on the paper and in the clear, in the tightest spots" {
   set_time_limit(2m)
   spots: List<(List<Tag>, List<Text>, Text, Text)> = [
-    ([:cafe, :waking, :black, :busy], ["lipstick", "beach"], "alarm clock", "waking ♥"),
+    (dot_loves, ["lipstick", "beach"], "alarm clock", "waking ♥"),
     // These have the longest word, missed and matched, and the longest tag.
     (
       [:fairground, :building, :pink, :curious],

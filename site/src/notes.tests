@@ -1,15 +1,4 @@
-import ./collection { all_words }
-import ./helpers { dinner_after, slow_starter, three_courses, word }
-
-fn drinks_after(
-  names: [Text],
-  enthusiasms: List<Tag> = [:cafe, :waking, :black, :busy],
-) -> Evening {
-  var evening = Evening(all_words, enthusiasms)
-  for name in names { evening.say(word(name)) }
-
-  evening
-}
+import ./helpers { dinner_after, drinks_after, slow_starter, three_courses }
 
 fn notes(evening: Evening) -> List<Text> {
   evening.rounds.map(round => match note_on(round, evening) {

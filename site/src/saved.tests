@@ -22,8 +22,7 @@ test "an evening that breaks the rules doesn't come back" {
 
 test "an evening outlasts a change to the collection that leaves its rounds as they were" {
   menu = collection.all_words.filter(word => word.name != "yoga")
-  var evening = Evening(menu, [:cafe, :waking, :black, :busy])
-  for name in ["beach", "ghost"] { evening.say(helpers.word(name)) }
+  evening = helpers.drinks_after(["beach", "ghost"], menu: menu)
   expect Saved.of(:dot, evening).replay()?.rounds == evening.rounds
 }
 

@@ -1,5 +1,6 @@
 // Two dates who have said the same words must look just the same, whatever they're keeping quiet.
 import test_tabs { BrowserTab, css, wait }
+import ./helpers { dot_loves }
 import ./saved { Saved }
 import ./tags { Tag }
 import ./visits { guess, leave_dinner, meet_dot, resume, say }
@@ -132,7 +133,7 @@ test "no screen at dinner gives anything away until the guess is in" {
 // On the bill, COFFEE's note is black for Dot and brown for the rival. The file has all of the
 // handwriting, and what a screen reader hears, neither of which `sight` can be relied on for.
 test "a napkin that's kept before the guess is the same file, whatever the date loves" {
-  dates: List<List<Tag>> = [[:cafe, :waking, :black, :busy], [:city, :waking, :brown, :busy]]
+  dates: List<List<Tag>> = [dot_loves, [:city, :waking, :brown, :busy]]
   var files = List<Text>()
   for enthusiasms in dates {
     tab = resume(Saved { partner: :dot, enthusiasms })

@@ -1,7 +1,7 @@
 // Steps that the page tests share.
 import json
 import test_tabs { BrowserTab, open_tab, wait }
-import ./helpers { dinner_after }
+import ./helpers { dinner_after, dot_loves }
 import ./saved { Saved }
 import ./tags { Tag }
 
@@ -12,9 +12,13 @@ pub fn resume(saved: Saved) -> BrowserTab {
   tab
 }
 
-// Dot loves the cafe, waking, black and being busy, and so opens with COFFEE.
+pub fn saved_drinks(take said: List<Text>, is_over: Bool = false) -> Saved {
+  Saved { partner: :dot, enthusiasms: dot_loves, said, is_over }
+}
+
+// Drinks with Dot, just after the last of these words.
 pub fn meet_dot(take said: List<Text> = [], is_over: Bool = false) -> BrowserTab {
-  resume(Saved { partner: :dot, enthusiasms: [:cafe, :waking, :black, :busy], said, is_over })
+  resume(saved_drinks(said, is_over: is_over))
 }
 
 // Dinner with Dot, just after the last of these words.
@@ -32,7 +36,7 @@ pub fn say(tab: BrowserTab, text: Str) {
 // a lot to learn. It's long enough to show up a view that's only right for the first few rounds.
 pub const long_evening = Saved {
   partner: :pearl,
-  enthusiasms: [:cafe, :waking, :black, :busy],
+  enthusiasms: dot_loves,
   said: ["newspaper", "ghost", "bat", "spider", "shark", "cave", "clown"],
 }
 
