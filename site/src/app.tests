@@ -3,7 +3,7 @@ import test_tabs { BrowserTab, css, open_tab, wait }
 import ./collection { all_words }
 import ./helpers
 import ./saved { Saved }
-import ./visits { meet_dot, resume, say }
+import ./visits { leave_drinks, meet_dot, resume, say, start_count }
 
 with test_tabs
 
@@ -69,8 +69,7 @@ test "a suggestion that has been said is shown, but Enter passes over it" {
 
 test "pressing Enter again during the count plays one round, and nobody can leave mid-word" {
   tab = meet_dot(said: ["beach"])
-  tab.type("Your word", "coconut")
-  tab.press("enter")
+  start_count(tab, "coconut")
   wait(500ms)
   tab.press("enter")
   expect tab.is_disabled("Call it a night")
@@ -81,14 +80,12 @@ test "pressing Enter again during the count plays one round, and nobody can leav
 test "a reload keeps the evening, and one during the count leaves the word unsaid" {
   tab = meet_dot()
   say(tab, "beach")
-  tab.type("Your word", "coconut")
-  tab.press("enter")
+  start_count(tab, "coconut")
   wait(500ms)
   tab.reload()
   wait(5s)
   expect trail(tab) == "BEACH 0% COFFEE"
-  tab.click("Call it a night")
-  tab.click("Get the bill")
+  leave_drinks(tab)
   tab.reload()
   expect trail(tab) == "BEACH 0% COFFEE" and tab.is_visible("Another date")
 }
@@ -179,8 +176,7 @@ test "every screen fits a small phone" {
   tab.click("See the whole menu")
   expect not tab.overflows_horizontally(css("dialog"))
   tab.click("Close")
-  tab.click("Call it a night")
-  tab.click("Get the bill")
+  leave_drinks(tab)
   expect not tab.overflows_horizontally(css("html"))
 }
 
@@ -203,10 +199,7 @@ test "nothing on the screen gives away the sealed word or the enthusiasms" {
 // Plays one round, gets the bill, and reads the enthusiasms off it.
 fn confession(tab: BrowserTab) -> List<Text> {
   say(tab, "sandals")
-  if tab.is_visible("Call it a night") {
-    tab.click("Call it a night")
-    tab.click("Get the bill")
-  }
+  if tab.is_visible("Call it a night") { leave_drinks(tab) }
 
   tab.texts(css(".confession b"))
 }
@@ -225,8 +218,7 @@ test "another date doesn't have the enthusiasms that an earlier bill gave away" 
 test "another date starts with an empty field, and is still there after a reload" {
   tab = meet_dot(said: ["beach"])
   tab.click("coconut")
-  tab.click("Call it a night")
-  tab.click("Get the bill")
+  leave_drinks(tab)
   tab.click("Another date")
   expect tab.value("Your word") == ""
   tab.reload()
@@ -248,8 +240,7 @@ test "a new date is saved before the first word, so a reload can't get another o
 
 test "the date keeps to its word, whatever the player types, starts to say or nearly does" {
   tab = meet_dot(said: ["beach"])
-  tab.type("Your word", "pancake")
-  tab.press("enter")
+  start_count(tab, "pancake")
   wait(1s)
   tab.reload()
   say(tab, "coffee")
@@ -262,10 +253,7 @@ test "the date keeps to its word, whatever the player types, starts to say or ne
 
 test "two tabs have separate dates, even when both speak at once" {
   (one, other) = (meet_dot(), meet_dot())
-  for (tab, text) in [(one, "beach"), (other, "ghost")] {
-    tab.type("Your word", text)
-    tab.press("enter")
-  }
+  for (tab, text) in [(one, "beach"), (other, "ghost")] { start_count(tab, text) }
 
   wait(1500ms)
   one.reload()

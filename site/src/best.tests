@@ -3,7 +3,7 @@ import json
 import test_tabs { BrowserTab, css, open_tab, wait }
 import ./helpers { three_courses }
 import ./saved { Saved }
-import ./visits { dine, guess, leave_dinner, meet_dot, resume }
+import ./visits { dine, guess, leave_dinner, leave_drinks, meet_dot, resume }
 
 with test_tabs
 
@@ -52,8 +52,7 @@ test "a lower total, a tie and an evening of drinks all leave the best as it was
   }
 
   drinks = meet_dot(said: ["beach"])
-  drinks.click("Call it a night")
-  drinks.click("Get the bill")
+  leave_drinks(drinks)
   expect said_of_best(drinks) == []
   drinks.click("Another date")
   expect said_of_best(drinks) == ["Your best: 21"]

@@ -2,13 +2,11 @@
 import test_tabs { BrowserTab, css, open_tab, wait }
 import ./collection { all_words }
 import ./helpers { dinner_after, slow_starter, three_courses }
-import ./visits { dine, guess, meet_dot, say }
+import ./visits { dine, guess, keep_napkin, leave_drinks, meet_dot, offered, say, start_count }
 
 with test_tabs
 
 fn chosen(tab: BrowserTab) -> List<Text> { tab.texts(css(".plans [aria-pressed=true]")) }
-
-fn offered(tab: BrowserTab) -> List<Text> { tab.texts(css(".offered .name")) }
 
 fn score(tab: BrowserTab) -> Text { tab.texts(css(".scoreboard dt, .scoreboard dd")).join(" ") }
 
@@ -25,8 +23,7 @@ test "a new tab is drinks, and the choice is open until the first word" {
 
   tab.reload()
   expect chosen(tab) == ["Dinner"] and chosen(open_tab("/")) == ["Drinks"]
-  tab.type("Your word", "beach")
-  tab.press("enter")
+  start_count(tab, "beach")
   expect tab.is_disabled("Drinks")
   wait(1500ms)
   expect chosen(tab) == [] and tab.texts(css(".trail .theirs")) == ["COFFEE"]
@@ -45,8 +42,7 @@ test "a match at dinner brings the course's napkin, and nothing that ends the ev
     tab.reload()
   }
 
-  tab.click("Keep the napkin")
-  [file] = tab.downloads() else panic("there should be one download")
+  file = keep_napkin(tab)
   expect file.name == "napkin-starter.svg" and file.text().contains("Said it in 2 rounds!")
 }
 
@@ -149,8 +145,7 @@ test "drinks goes on past a sixth miss, with free ideas and no hearts" {
   expect tab.texts(css(".trail .theirs")).last() == "BELL"
   expect tab.texts(css(".eyebrow")) == ["Round 7"] and offered(tab).size == 12
   expect score(tab) == "" and not tab.is_visible(ask)
-  tab.click("Call it a night")
-  tab.click("Get the bill")
+  leave_drinks(tab)
   expect tab.count(css("#napkin .stop")) == 6 and tab.count(css(".receipt")) == 6
 }
 

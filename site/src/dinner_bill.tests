@@ -1,6 +1,6 @@
 import test_tabs { BrowserTab, css }
 import ./helpers { slow_starter, three_courses }
-import ./visits { dine, guess, leave_dinner, say }
+import ./visits { dine, guess, keep_napkin, leave_dinner, say }
 
 with test_tabs
 
@@ -52,8 +52,7 @@ test "each course has its napkin and its receipts, and its first receipt has no 
   expect tab.texts(css("{chef} .note")).first()
     == "COMPUTER also scored 8, but comes later in the alphabet."
 
-  tab.click(css(".course-main button"))
-  [file] = tab.downloads() else panic("there should be one download")
+  file = keep_napkin(tab, button: css(".course-main button"))
   expect file.name == "napkin-main.svg" and file.text().contains("Said it in 3 rounds!")
 }
 

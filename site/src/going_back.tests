@@ -4,7 +4,7 @@ import json
 import test_tabs { BrowserTab, css, wait }
 import ./helpers { dinner_after, three_courses, word }
 import ./saved { Saved }
-import ./visits { long_evening, meet_dot, resume, saved_drinks, say }
+import ./visits { long_evening, meet_dot, resume, saved_drinks, say, start_count }
 
 with test_tabs
 
@@ -43,8 +43,7 @@ test "whatever was saved meanwhile, going back shows what a reload would, and lo
 
   // The page may have been left in the middle of the count, with a word still to be said.
   if tab.is_visible("Say it") and each(false, true) {
-    tab.type("Your word", "yoga")
-    tab.press("enter")
+    start_count(tab, "yoga")
     wait(500ms)
   }
 
@@ -97,8 +96,7 @@ test "going back undoes no miss, waiter or guess, and counts none twice" {
   tab = resume(moments[at])
   tab.store(:local, "best", "15")
   if tab.is_visible("Say it") {
-    tab.type("Your word", "yoga")
-    tab.press("enter")
+    start_count(tab, "yoga")
     wait(500ms)
   }
 
@@ -162,8 +160,7 @@ test "nothing that was begun for one evening is done to another, however alike t
   (earlier, later) = changes[each(0..changes.size)]
   tab = resume(earlier)
   if tab.is_visible("Say it") and each(false, true) {
-    tab.type("Your word", "yoga")
-    tab.press("enter")
+    start_count(tab, "yoga")
     wait(500ms)
   } else {
     tab.click("Call it a night")

@@ -1,7 +1,7 @@
 // Where the page lands after the player calls it a night.
 import test_tabs { BrowserTab, css, wait }
 import ./helpers { fourteen_misses, longest_evening, three_courses }
-import ./visits { dine, leave_dinner, meet_dot }
+import ./visits { dine, leave_dinner, leave_drinks, meet_dot }
 
 with test_tabs
 
@@ -19,8 +19,7 @@ test "leaving drinks lands on the napkin's buttons" {
   (width, height, round_count) = each((844, 390, 2), (800, 600, 14), (1280, 800, 14))
   tab = meet_dot(said: fourteen_misses[..round_count])
   tab.resize(width, height)
-  tab.click("Call it a night")
-  tab.click("Get the bill")
+  leave_drinks(tab)
   expect_in_view(tab, ["Another date", "Keep the napkin", "Why those words?"], height)
 }
 
@@ -40,8 +39,7 @@ test "what comes next is in view, in every shape of window" {
   said = words[..each(1, words.size)]
   tab = if is_dinner { dine(said) } else { meet_dot(said: said) }
   tab.resize(width, height)
-  tab.click("Call it a night")
-  tab.click(if is_dinner { "Go to the guess" } else { "Get the bill" })
+  if is_dinner { leave_dinner(tab) } else { leave_drinks(tab) }
   expect_in_view(tab, [if is_dinner { css(".guess-card h2") } else { "Another date" }], height)
   expect tab.is_focused(css("#turn"))
 }
@@ -51,14 +49,12 @@ test "what comes next is in view after the longest evening that can be left" {
   said = longest_evening().rounds.map(round => round.yours.name)
   tab = meet_dot(said: said[..said.size - 1])
   tab.resize(390, 664)
-  tab.click("Call it a night")
-  tab.click("Get the bill")
+  leave_drinks(tab)
   expect_in_view(tab, ["Another date"], 664)
 }
 
 test "a large window stays where it was" {
   tab = meet_dot(said: fourteen_misses)
-  tab.click("Call it a night")
-  tab.click("Get the bill")
+  leave_drinks(tab)
   expect_in_view(tab, [css("h1"), "How to play", "Another date"], 800)
 }

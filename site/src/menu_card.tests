@@ -1,10 +1,8 @@
-import test_tabs { BrowserTab, css, wait }
+import test_tabs { css, wait }
 import ./helpers { dinner_after, three_courses, word }
-import ./visits { meet_dot, say }
+import ./visits { meet_dot, offered, say }
 
 with test_tabs
-
-fn offered(tab: BrowserTab) -> List<Text> { tab.texts(css(".offered .name")) }
 
 test "an idea shows its links, and is said only when the player says so" {
   tab = meet_dot(said: ["beach"])

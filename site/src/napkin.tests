@@ -2,7 +2,9 @@ import test_tabs { BrowserTab, css, wait }
 import ./choosing { choose }
 import ./helpers { slow_starter, three_courses }
 import ./saved { Saved }
-import ./visits { dine, guess, leave_dinner, long_evening, meet_dot, resume, say }
+import ./visits {
+  dine, guess, keep_napkin, leave_dinner, leave_drinks, long_evening, meet_dot, resume, say,
+}
 
 with test_tabs
 
@@ -35,8 +37,7 @@ test "a match ends with a sketch of both trails" {
 
 test "leaving early gets a napkin too, whose trails don't meet" {
   tab = meet_dot(said: ["beach"])
-  tab.click("Call it a night")
-  tab.click("Get the bill")
+  leave_drinks(tab)
   expect tab.attribute(your_line, "d") == "M130 82C130 242 144 242 144 402"
   expect tab.attribute(their_line, "d") == "M430 82C430 242 392 242 392 402"
   expect pen_of(tab, "To be continued...") == pencil
@@ -44,8 +45,7 @@ test "leaving early gets a napkin too, whose trails don't meet" {
 
 test "the napkin can be kept as a picture" {
   tab = meet_dot(said: ["coffee"])
-  tab.click("Keep the napkin")
-  [file] = tab.downloads() else panic("there should be one download")
+  file = keep_napkin(tab)
   expect file.name == "napkin.svg"
   expect file.text().contains(`xmlns="http://www.w3.org/2000/svg"`)
   expect file.text().contains("Said it in 1 round!")
@@ -138,8 +138,7 @@ test "after a reload, the napkin that's kept has the notes that were seen, and n
   seen = notes_on(tab, "napkin")
   expect seen == ["black ♥", "cafe ♥", "eating", "eating", "seaside", "waking ♥"]
   tab.reload()
-  tab.click("Keep the napkin")
-  [file] = tab.downloads() else panic("there should be one download")
+  file = keep_napkin(tab)
   text = file.text()
   expect notes_in(text) == seen
   expect text.split_text(write("♥").letters[0].strokes).list().size == 1 + 3
@@ -155,8 +154,7 @@ test "each napkin on dinner's bill has its own course's notes, and so does the o
   expect notes_on(tab, "napkin-dessert")
     == ["cafe ♥", "home", "petting", "petting", "petting", "farm"]
   expect tab.texts(css(".grand-total .hearts")) == ["23 out of 42"]
-  tab.click(css(".course-dessert button"))
-  [file] = tab.downloads() else panic("there should be one download")
+  file = keep_napkin(tab, button: css(".course-dessert button"))
   expect notes_in(file.text()) == notes_on(tab, "napkin-dessert")
 }
 
@@ -165,8 +163,7 @@ test "a course's napkin has no notes to see, hear or keep until the guess is in"
   expect notes_on(tab, "napkin-starter") == ["none", "none"]
   expect tab.name_of(css("#napkin-starter"))
     == "A napkin sketch of both trails: beach and coffee, then pancake and pancake"
-  tab.click("Keep the napkin")
-  [file] = tab.downloads() else panic("there should be one download")
+  file = keep_napkin(tab)
   expect notes_in(file.text()) == []
   leave_dinner(tab)
   guess(tab, [:sky, :art, :red, :lazy])
@@ -180,8 +177,7 @@ test "a long napkin's buttons are in view without a scroll" {
   )
   tab.resize(1280, 800)
   say(tab, "owl")
-  tab.click("Call it a night")
-  tab.click("Get the bill")
+  leave_drinks(tab)
   wait(1s)
   for button in ["Another date", "Keep the napkin", "Why those words?"] {
     box = tab.bounding_box(button)

@@ -1,5 +1,5 @@
 import test_tabs { css }
-import ./visits { meet_dot, say }
+import ./visits { leave_drinks, meet_dot, say }
 
 with test_tabs
 
@@ -17,7 +17,6 @@ test "the date says what the two words shared, and what it has noticed about you
   expect tab.texts(css(".noticed b")) == ["seaside, tropics, lazy"]
   say(tab, "sloth")
   expect tab.texts(css(".noticed b")) == ["tropics, lazy, seaside, resting, brown"]
-  tab.click("Call it a night")
-  tab.click("Get the bill")
+  leave_drinks(tab)
   expect tab.has_text(css(".remark"), "We never quite said it")
 }

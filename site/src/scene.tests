@@ -1,14 +1,13 @@
 import test_tabs { css, wait }
 import ./helpers { three_courses }
-import ./visits { dine, meet_dot, say }
+import ./visits { dine, meet_dot, say, start_count }
 
 with test_tabs
 
 test "the bubbles count down, and then show who said what" {
   tab = meet_dot()
   expect tab.count(css(".bubble")) == 0
-  tab.type("Your word", "beach")
-  tab.press("enter")
+  start_count(tab, "beach")
   wait(600ms)
   expect tab.texts(css(".bubble")) == ["2…", "2…"]
   wait(1s)

@@ -3,7 +3,7 @@ import test_tabs { BrowserTab, css, wait }
 import ./helpers { dot_loves }
 import ./saved { Saved }
 import ./tags { Tag }
-import ./visits { guess, leave_dinner, meet_dot, resume, say }
+import ./visits { guess, keep_napkin, leave_dinner, meet_dot, resume, say, start_count }
 
 // The first round's ideas are drawn at random, so both tabs have to get the same draw.
 shared type SameDraw {}
@@ -53,8 +53,7 @@ fn tour(tab: BrowserTab, guesses: [Str], word: Str) -> List<Text> {
     }
   }
 
-  tab.type("Your word", word)
-  tab.press("enter")
+  start_count(tab, word)
   for _ in 0..3 {
     sights.push(sight(tab))
     wait(450ms)
@@ -135,12 +134,11 @@ test "no screen at dinner gives anything away until the guess is in" {
 test "a napkin that's kept before the guess is the same file, whatever the date loves" {
   dates: List<List<Tag>> = [dot_loves, [:city, :waking, :brown, :busy]]
   var files = List<Text>()
-  for enthusiasms in dates {
-    tab = resume(Saved { partner: :dot, enthusiasms })
+  for at, enthusiasms in dates {
+    tab = resume(Saved { partner: :dot, enthusiasms }, browser: "browser{at}")
     tab.click("Dinner")
     for word in ["beach", "pancake"] { say(tab, word) }
-    tab.click("Keep the napkin")
-    files.push(tab.downloads().last()?.text() else panic("there should be a download"))
+    files.push(keep_napkin(tab).text())
   }
 
   expect files[0] == files[1] and files[0].contains("Said it in 2 rounds!")

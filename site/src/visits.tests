@@ -1,12 +1,13 @@
 // Steps that the page tests share.
 import json
-import test_tabs { BrowserTab, open_tab, wait }
+import test_tabs { BrowserTab, TestFile, css, open_tab, wait }
 import ./helpers { dinner_after, dot_loves }
 import ./saved { Saved }
 import ./tags { Tag }
 
-pub fn resume(saved: Saved) -> BrowserTab {
-  tab = open_tab("/")
+// Tabs in the same browser share their best total and their downloads.
+pub fn resume(saved: Saved, browser: Str = "tab") -> BrowserTab {
+  tab = open_tab("/", browser: browser)
   tab.store(:tab, "evening", json.encode(saved))
   tab.reload()
   tab
@@ -26,11 +27,18 @@ pub fn dine(said: [Text], waiter_at: List<Int> = []) -> BrowserTab {
   resume(Saved.of(:dot, dinner_after(said, waiter_at: waiter_at)))
 }
 
-pub fn say(tab: BrowserTab, text: Str) {
+// Types the text and presses Enter, without waiting for the word to be said.
+pub fn start_count(tab: BrowserTab, text: Str) {
   tab.type("Your word", text)
-  tab.press_in("Your word", "enter")
+  tab.press("enter")
+}
+
+pub fn say(tab: BrowserTab, text: Str) {
+  start_count(tab, text)
   wait(1500ms)
 }
+
+pub fn offered(tab: BrowserTab) -> List<Text> { tab.texts(css(".offered .name")) }
 
 // Pearl's player ties with her in the first round, and then keeps to spooky words, so that she has
 // a lot to learn. It's long enough to show up a view that's only right for the first few rounds.
@@ -47,7 +55,19 @@ pub fn guess(tab: BrowserTab, tags: [Tag]) {
   tab.click("Hand in my guess")
 }
 
+pub fn leave_drinks(tab: BrowserTab) {
+  tab.click("Call it a night")
+  tab.click("Get the bill")
+}
+
 pub fn leave_dinner(tab: BrowserTab) {
   tab.click("Call it a night")
   tab.click("Go to the guess")
+}
+
+// Dinner's bill has one of these buttons for each course, so a test has to say which.
+pub fn keep_napkin(tab: BrowserTab, button: Str = "Keep the napkin") -> TestFile {
+  tab.click(button)
+  [file] = tab.downloads() else panic("there should be one download")
+  file
 }
