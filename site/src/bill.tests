@@ -1,5 +1,6 @@
 import test_tabs { BrowserTab, css }
-import ./helpers { dot_loves }
+import ./collection { all_words }
+import ./helpers { dot_loves, longest_evening }
 import ./saved { Saved }
 import ./visits { long_evening, meet_dot, resume, say }
 
@@ -126,4 +127,20 @@ test "every receipt of a long evening has all of its explanation, for both playe
     expect on_receipt(tab, number, "details li > *").join(" | ")
       == expected_lines(yours, previous).join(" | ")
   }
+}
+
+test "an evening that uses up the whole menu still gets its napkin and its bill" {
+  set_time_limit(2m)
+  evening = longest_evening()
+  tab = resume(Saved.of(:dot, evening))
+  expect tab.count(css(".receipt")) == all_words.size.ceil_div(2)
+  expect tab.count(css("#napkin .stop")) == all_words.size.ceil_div(2)
+
+  // These are the longest receipts that any test sees, and none may be cut short.
+  var line_count = 0
+  for at, round in evening.rounds {
+    line_count += evening.outlook_before(at).credits(round.theirs).size
+  }
+
+  expect tab.count(css(".receipt > .items > li:not(.total)")) == line_count
 }

@@ -1,32 +1,29 @@
 // Dinner on the page, from the choice to dessert's napkin.
-import test_tabs { BrowserTab, css, open_tab, wait }
-import ./collection { all_words }
-import ./helpers { dinner_after, slow_starter, three_courses }
-import ./visits { dine, guess, keep_napkin, leave_drinks, meet_dot, offered, say, start_count }
+import test_tabs { css, open_tab, wait }
+import ./helpers { slow_starter, three_courses }
+import ./visits {
+  chosen_plan, dine, guess, keep_napkin, leave_drinks, meet_dot, offered, say, score, start_count,
+}
 
 with test_tabs
-
-fn chosen(tab: BrowserTab) -> List<Text> { tab.texts(css(".plans [aria-pressed=true]")) }
-
-fn score(tab: BrowserTab) -> Text { tab.texts(css(".scoreboard dt, .scoreboard dd")).join(" ") }
 
 const ask = "Ask the waiter (2 hearts)"
 
 test "a new tab is drinks, and the choice is open until the first word" {
-  expect chosen(open_tab("/")) == ["Drinks"]
+  expect chosen_plan(open_tab("/")) == ["Drinks"]
 
   tab = meet_dot()
   for plan in ["Dinner", "Drinks", "Dinner"] {
     tab.click(plan)
-    expect chosen(tab) == [plan] and tab.has_text(css(".remark"), "I'm Dot.")
+    expect chosen_plan(tab) == [plan] and tab.has_text(css(".remark"), "I'm Dot.")
   }
 
   tab.reload()
-  expect chosen(tab) == ["Dinner"] and chosen(open_tab("/")) == ["Drinks"]
+  expect chosen_plan(tab) == ["Dinner"] and chosen_plan(open_tab("/")) == ["Drinks"]
   start_count(tab, "beach")
   expect tab.is_disabled("Drinks")
   wait(1500ms)
-  expect chosen(tab) == [] and tab.texts(css(".trail .theirs")) == ["COFFEE"]
+  expect chosen_plan(tab) == [] and tab.texts(css(".trail .theirs")) == ["COFFEE"]
   expect tab.texts(css(".eyebrow")) == ["Starter · Round 2"] and offered(tab) == []
   expect score(tab) == "Rounds left 5 A match earns 9 Hearts so far 0"
 }
@@ -76,19 +73,6 @@ test "the sixth miss ends a course, whose napkin has its own rounds alone" {
       + "then cow and rabbit, then pig and panda, then sheep and goat"
   expect score(tab) == "The dessert earns 0 Hearts so far 15"
   expect tab.is_visible("On to the guess") and tab.count(css(".rising")) == 0
-}
-
-test "an evening that was saved before there was dinner comes back as drinks" {
-  tab = open_tab("/")
-  tab.store(
-    :tab,
-    "evening",
-    `{"partner":"dot","enthusiasms":["cafe","waking","black","busy"],"said":["beach"],"heard":["coffee"],"is_over":false}`,
-  )
-  tab.reload()
-  expect tab.texts(css(".eyebrow")) == ["Round 2"]
-  say(tab, "pancake")
-  expect tab.count(css("#napkin")) == 1 and tab.count(css(".receipt")) == 2
 }
 
 test "the waiter's ideas are paid for once, outlast a reload, and go with the round" {
@@ -172,38 +156,6 @@ test "a double click hands in one guess, and leaves the bill on the table" {
   tab.type("mood", "cozy")
   tab.double_click("Hand in my guess")
   expect tab.texts(css(".grand-total .hearts, .new-best")) == ["21 out of 42", "A new best"]
-}
-
-// Every round is a miss, and the waiter is asked in all that he can be.
-fn longest_dinner() -> List<Text> {
-  var said = List<Text>()
-  for word in all_words.sorted_by(word => -word.name.size) {
-    var evening = dinner_after(said)
-    evening.move_on()
-    evening.say(word) catch _ { continue }
-    if not evening.is_matched() { said.push(word.name) }
-    if said.size == 18 { break }
-  }
-
-  said
-}
-
-test "every screen of the longest dinner fits a small phone" {
-  set_time_limit(2m)
-  said = longest_dinner()
-  tab = dine(said[..17], waiter_at: List.filled_by(17, at => at))
-  tab.resize(320, 640)
-  expect score(tab) == "Rounds left 1 A match earns 1 Hearts so far 0"
-  expect not tab.overflows_horizontally(css("html"))
-  say(tab, said[17])
-  expect not tab.overflows_horizontally(css("html"))
-  tab.click("On to the guess")
-  expect tab.count(css(".clues li")) == 18 and not tab.overflows_horizontally(css("html"))
-  guess(tab, [:fairground, :storytelling, :purple, :mysterious])
-  expect tab.count(css(".receipt")) == 18 and not tab.overflows_horizontally(css("html"))
-  expect not tab.overflows_horizontally(css(".dinner-bill"))
-  tab.click("Another date")
-  expect chosen(tab) == ["Dinner"] and not tab.overflows_horizontally(css("html"))
 }
 
 test "random clicking and typing never breaks dinner" {

@@ -1,6 +1,6 @@
 import test_tabs { BrowserTab, css }
 import ./helpers { slow_starter, three_courses }
-import ./visits { dine, guess, keep_napkin, leave_dinner, say }
+import ./visits { chosen_plan, dine, guess, keep_napkin, leave_dinner, say }
 
 with test_tabs
 
@@ -67,7 +67,7 @@ test "a dinner that was left has a bill for what was played, and another date is
   expect tab.count(css(".keepsake svg")) == 2 and tab.count(css(".receipt")) == 3
 
   tab.click("Another date")
-  expect tab.texts(css(".plans [aria-pressed=true]")) == ["Dinner"]
+  expect chosen_plan(tab) == ["Dinner"]
   expect tab.texts(css(".scoreboard dd")) == ["6", "10", "0"]
   say(tab, "beach")
   expect tab.texts(css(".trail .yours")) == ["BEACH"]

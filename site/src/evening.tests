@@ -91,7 +91,7 @@ test "the date plays as a plain model does" (enthusiasms: [Tag; 4], picks: [u16;
 // A player with a pick that four divides has read the date's mind.
 data Turn { pick: u16, presses_waiter: Bool }
 
-// This model keeps a running score, from the words of the ticket.
+// This model keeps a running score, from the words of the README.
 test "dinner goes as a plain model does" (enthusiasms: [Tag; 4], turns: [Turn; 18]) {
   set_time_limit(2m)
   var evening = Evening(all_words, enthusiasms[..], plan: :dinner)

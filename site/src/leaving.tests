@@ -1,9 +1,17 @@
-// Where the page lands after the player calls it a night.
+// Calling it a night, and where the page lands afterward.
 import test_tabs { BrowserTab, css, wait }
 import ./helpers { fourteen_misses, longest_evening, three_courses }
-import ./visits { dine, leave_dinner, leave_drinks, meet_dot }
+import ./visits { dine, leave_dinner, leave_drinks, meet_dot, say, trail }
 
 with test_tabs
+
+test "a player who thinks better of leaving carries on" {
+  tab = meet_dot(said: ["beach"])
+  tab.click("Call it a night")
+  tab.click("Stay")
+  say(tab, "pancake")
+  expect trail(tab) == "BEACH 0% COFFEE PANCAKE 100% PANCAKE"
+}
 
 fn expect_in_view(tab: BrowserTab, targets: [Str], height: Int) {
   wait(1s)

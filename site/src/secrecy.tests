@@ -143,3 +143,16 @@ test "a napkin that's kept before the guess is the same file, whatever the date 
 
   expect files[0] == files[1] and files[0].contains("Said it in 2 rounds!")
 }
+
+test "the date keeps to its word, whatever the player types, starts to say or nearly does" {
+  tab = meet_dot(said: ["beach"])
+  start_count(tab, "pancake")
+  wait(1s)
+  tab.reload()
+  say(tab, "coffee")
+  tab.click("Call it a night")
+  tab.click("Stay")
+  tab.click("pancake")
+  say(tab, each("ghost", "coconut", "pancake"))
+  expect tab.texts(css(".trail .theirs")) == ["COFFEE", "PANCAKE"]
+}

@@ -38,6 +38,12 @@ pub fn say(tab: BrowserTab, text: Str) {
   wait(1500ms)
 }
 
+pub fn trail(tab: BrowserTab) -> Text { tab.texts(css(".trail li > *")).join(" ") }
+
+pub fn chosen_plan(tab: BrowserTab) -> List<Text> { tab.texts(css(".plans [aria-pressed=true]")) }
+
+pub fn score(tab: BrowserTab) -> Text { tab.texts(css(".scoreboard dt, .scoreboard dd")).join(" ") }
+
 pub fn offered(tab: BrowserTab) -> List<Text> { tab.texts(css(".offered .name")) }
 
 // Pearl's player ties with her in the first round, and then keeps to spooky words, so that she has

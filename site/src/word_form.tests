@@ -1,5 +1,5 @@
 import test_tabs { BrowserTab, css, wait }
-import ./visits { meet_dot, say }
+import ./visits { meet_dot, say, start_count, trail }
 
 with test_tabs
 
@@ -41,4 +41,56 @@ test "an irregular plural does for its singular" {
   expect tab.texts(css(".trail span")).join(" ")
     == "BEACH COFFEE KNIFE PANCAKE WOLF SPOON MOUSE CABIN"
   expect tab.texts(css(".complaint")) == ["KNIFE has already been said. Think of something new."]
+}
+
+test "a repeated, unknown or missing word gets a reason, and costs no round" {
+  tab = meet_dot(said: ["beach"])
+  for (text, complaint) in [
+    ("Beaches", "BEACH has already been said. Think of something new."),
+    ("coffee", "COFFEE has already been said. Think of something new."),
+    ("tiramisu", "That isn't on tonight's menu. Try another word, or pick one below."),
+    ("  ", "Pick a word first."),
+  ] {
+    say(tab, text)
+    expect tab.texts(css(".complaint")) == [complaint]
+    expect trail(tab) == "BEACH 0% COFFEE"
+  }
+
+  tab.type("Your word", "t")
+  expect tab.count(css(".complaint")) == 0
+}
+
+test "Enter completes half a word, and then says it" {
+  tab = meet_dot()
+  say(tab, "bea")
+  expect tab.value("Your word") == "beach" and trail(tab) == ""
+  tab.press("enter")
+  wait(1500ms)
+  expect trail(tab) == "BEACH 0% COFFEE"
+}
+
+test "Enter doesn't spend a round on a word that the player wasn't typing" {
+  (text, completed) =
+    each(("bu", "burger"), ("ice s", "ice skates"), ("milks", "milkshake"), ("stares", "stares"))
+  tab = meet_dot()
+  say(tab, text)
+  expect trail(tab) == "" and tab.value("Your word") == completed
+}
+
+test "a suggestion that has been said is shown, but Enter passes over it" {
+  tab = meet_dot(said: ["beach"])
+  tab.type("Your word", "bea")
+  expect tab.texts(css("[role=option][aria-disabled=true]")) == ["🏖️ beach already said"]
+  tab.press("enter")
+  expect tab.value("Your word") == "bear"
+}
+
+test "pressing Enter again during the count plays one round, and nobody can leave mid-word" {
+  tab = meet_dot(said: ["beach"])
+  start_count(tab, "coconut")
+  wait(500ms)
+  tab.press("enter")
+  expect tab.is_disabled("Call it a night")
+  wait(5s)
+  expect trail(tab) == "BEACH 0% COFFEE COCONUT 28% PANCAKE"
 }
