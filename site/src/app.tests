@@ -1,6 +1,6 @@
+// The page as a whole. The tests of each part of it are in that part's file.
 import test_tabs { css, wait }
-import ./saved { Saved }
-import ./visits { meet_dot, resume, say, trail }
+import ./visits { meet_dot, say, trail }
 
 with test_tabs
 
@@ -18,22 +18,6 @@ test "both words come out together after the count, and saying the same one ends
   tab.click("Another date")
   expect trail(tab) == "" and tab.is_visible("Say it")
   expect tab.has_text(css(".remark"), "I'm Chip.")
-}
-
-// Both dates open with COFFEE, but they've sealed different words for the second round.
-test "nothing on the screen gives away the sealed word or the enthusiasms" {
-  one = meet_dot(said: ["beach"])
-  other = resume(Saved {
-    partner: :dot,
-    enthusiasms: [:drinking, :brown, :black, :busy],
-    said: ["beach"],
-  })
-
-  expect one.screen() == other.screen()
-  say(one, "ghost")
-  say(other, "ghost")
-  expect one.texts(css(".trail .theirs")) == ["COFFEE", "PANCAKE"]
-  expect other.texts(css(".trail .theirs")) == ["COFFEE", "COCONUT"]
 }
 
 test "random clicking and typing never breaks the page" {

@@ -25,8 +25,13 @@ fn expect_in_view(tab: BrowserTab, targets: [Str], height: Int) {
 test "leaving drinks lands on the napkin's buttons" {
   set_time_limit(2m)
   (width, height, round_count) = each((844, 390, 2), (800, 600, 14), (1280, 800, 14))
-  tab = meet_dot(said: fourteen_misses[..round_count])
+  said = fourteen_misses[..round_count]
+
+  // Saying the last word on the page, and not in the save, moves the focus and may scroll.
+  saved_count = each(round_count, round_count - 1)
+  tab = meet_dot(said: said[..saved_count])
   tab.resize(width, height)
+  for word in said[saved_count..] { say(tab, word) }
   leave_drinks(tab)
   expect_in_view(tab, ["Another date", "Keep the napkin", "Why those words?"], height)
 }

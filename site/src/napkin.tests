@@ -1,6 +1,6 @@
-import test_tabs { BrowserTab, css, wait }
+import test_tabs { BrowserTab, css }
 import ./choosing { choose }
-import ./helpers { slow_starter, three_courses }
+import ./helpers { fourteen_misses, slow_starter, three_courses }
 import ./saved { Saved }
 import ./visits {
   dine, guess, keep_napkin, leave_dinner, leave_drinks, long_evening, meet_dot, resume, say,
@@ -170,20 +170,9 @@ test "a course's napkin has no notes to see, hear or keep until the guess is in"
   expect notes_on(tab, "napkin-starter") == ["black ♥", "cafe ♥"]
 }
 
-test "a long napkin's buttons are in view without a scroll" {
-  set_time_limit(2m)
-  tab = meet_dot(
-    said: slow_starter[..5] + ["crown", "dog", "cat", "horse", "cow", "pig", "sheep", "moon"]
-  )
-  tab.resize(1280, 800)
-  say(tab, "owl")
+test "a long napkin that was left has a note for every round" {
+  tab = meet_dot(said: fourteen_misses)
   leave_drinks(tab)
-  wait(1s)
-  for button in ["Another date", "Keep the napkin", "Why those words?"] {
-    box = tab.bounding_box(button)
-    expect 0.0 <= box.y and box.y + box.height <= 800.0
-  }
-
   written = notes_on(tab, "napkin")
   expect written.count(note => note != "none") == 14 and written.last() == "mountains"
 }
