@@ -1,5 +1,5 @@
 import test_tabs { BrowserTab, css }
-import ./helpers { slow_starter, three_courses }
+import ./helpers { dot_loves, slow_starter, three_courses }
 import ./visits { chosen_plan, dine, guess, keep_napkin, leave_dinner, say }
 
 with test_tabs
@@ -81,4 +81,25 @@ test "the bill shows how a costly match is made up to one heart" {
     == "Starter | 1 | A match | 10 | 5 misses | −5 | The waiter, in 5 rounds | −10 | "
       + "On the house, to make 1 | 6"
   expect part(tab, ".grand-total") == "Total | 1 out of 42"
+}
+
+test "a perfect dinner earns all 42 hearts, and the date has a remark for each stage of it" {
+  tab = dine([])
+  for (word, onward, opening) in [
+    ("coffee", "On to the main", "“Here's the main."),
+    ("newspaper", "On to dessert", "“Dessert already?"),
+    ("alarm clock", "On to the guess", "“Before the bill comes…"),
+  ] {
+    say(tab, word)
+    tab.click(onward)
+    expect tab.texts(css(".remark"))[0].starts_with(opening)
+  }
+
+  guess(tab, dot_loves)
+  for course in Course.all {
+    expect part(tab, ".course-{course.name} li") == "{course.title} | 10 | A match | 10"
+  }
+
+  expect part(tab, ".guesses .subtotal") == "The guess | 12"
+  expect part(tab, ".grand-total") == "Total | 42 out of 42"
 }

@@ -1,7 +1,7 @@
 // Calling it a night, and where the page lands afterward.
-import test_tabs { BrowserTab, css, wait }
+import test_tabs { css }
 import ./helpers { fourteen_misses, longest_evening, three_courses }
-import ./visits { dine, leave_dinner, leave_drinks, meet_dot, say, trail }
+import ./visits { dine, expect_in_view, leave_dinner, leave_drinks, meet_dot, say, trail }
 
 with test_tabs
 
@@ -11,15 +11,6 @@ test "a player who thinks better of leaving carries on" {
   tab.click("Stay")
   say(tab, "pancake")
   expect trail(tab) == "BEACH 0% COFFEE PANCAKE 100% PANCAKE"
-}
-
-fn expect_in_view(tab: BrowserTab, targets: [Str], height: Int) {
-  wait(1s)
-  for target in targets {
-    for box in tab.bounding_boxes(target) {
-      expect 0.0 <= box.y and box.y + box.height <= F64(height)
-    }
-  }
 }
 
 test "leaving drinks lands on the napkin's buttons" {

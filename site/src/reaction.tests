@@ -1,4 +1,5 @@
 import test_tabs { css }
+import ./helpers { drinks_after, fourteen_misses }
 import ./visits { leave_drinks, meet_dot, say }
 
 with test_tabs
@@ -19,4 +20,21 @@ test "the date says what the two words shared, and what it has noticed about you
   expect tab.texts(css(".noticed b")) == ["tropics, lazy, seaside, resting, brown"]
   leave_drinks(tab)
   expect tab.has_text(css(".remark"), "We never quite said it")
+}
+
+test "a close round and a distant one each get their own gauge and remark" {
+  tab = meet_dot(said: ["beach"])
+  say(tab, "honey")
+  expect tab.texts(css(".closeness")) == ["So close · 61% alike"]
+  expect tab.texts(css(".remark"))
+    == ["“So close! We even had eating, gold and cozy. I may overheat.”"]
+  say(tab, "lion")
+  expect tab.texts(css(".closeness")) == ["A flicker · 16% alike"]
+  expect tab.texts(css(".remark")) == ["“There's gold, at least. Couples have started with less.”"]
+}
+
+test "the date names only the six tastes that it's surest of" {
+  expect noticed(drinks_after(fourteen_misses).rounds).size == 17
+  expect meet_dot(said: fourteen_misses).texts(css(".noticed"))
+    == ["Dot thinks you like petting, gold, lazy, farm, cheerful, sky"]
 }

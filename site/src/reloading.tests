@@ -3,7 +3,7 @@ import test_tabs { css, open_tab, wait }
 import ./collection { all_words }
 import ./helpers { drinks_after }
 import ./saved { Saved }
-import ./visits { leave_drinks, meet_dot, resume, say, start_count, trail }
+import ./visits { leave_drinks, load, meet_dot, offered, resume, say, score, start_count, trail }
 
 with test_tabs
 
@@ -49,15 +49,34 @@ test "adding a word to the collection doesn't turn a saved match into a miss" {
   expect trail(tab) == "" and tab.is_visible("Say it")
 }
 
+// A save as the page wrote it, with these fields after the date and its enthusiasms. The text is
+// spelled out, so that it can't follow a change to `Saved`.
+fn dots_save(fields: Str) -> Text {
+  `{"partner":"dot","enthusiasms":["cafe","waking","black","busy"],` + fields + `}`
+}
+
 test "an evening that was saved before there was dinner comes back as drinks" {
-  tab = open_tab("/")
-  tab.store(
-    :tab,
-    "evening",
-    `{"partner":"dot","enthusiasms":["cafe","waking","black","busy"],"said":["beach"],"heard":["coffee"],"is_over":false}`,
-  )
-  tab.reload()
+  tab = load(dots_save(`"said":["beach"],"heard":["coffee"],"is_over":false`))
   expect tab.texts(css(".eyebrow")) == ["Round 2"]
   say(tab, "pancake")
   expect tab.count(css("#napkin")) == 1 and tab.count(css(".receipt")) == 2
+}
+
+test "an evening that was left before there was dinner is still over" {
+  heard = each("", `,"heard":["coffee"]`)
+  tab = load(dots_save(`"said":["beach"],"is_over":true` + heard))
+  expect tab.is_visible("Another date") and not tab.is_visible("Say it")
+  expect tab.texts(css(".receipt h3")) == ["☕ COFFEE"]
+}
+
+test "a dinner comes back with its waiter and its hearts, and is saved again just as it was" {
+  text = dots_save(
+    `"said":["beach","pancake","moon"],"heard":["coffee","pancake","newspaper"],"is_over":false,`
+      + `"plan":"dinner","stage":"talking","waiter":[false,true,false,true],"guess":[],`
+      + `"was_new_best":false`
+  )
+  tab = load(text)
+  expect tab.texts(css(".eyebrow")) == ["Main · Round 2"] and offered(tab).size == 12
+  expect score(tab) == "Rounds left 5 A match earns 7 Hearts so far 7"
+  expect tab.stored(:tab, "evening") == text
 }

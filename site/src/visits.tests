@@ -5,12 +5,17 @@ import ./helpers { dinner_after, dot_loves }
 import ./saved { Saved }
 import ./tags { Tag }
 
-// Tabs in the same browser share their best total and their downloads.
-pub fn resume(saved: Saved, browser: Str = "tab") -> BrowserTab {
+// Opens a tab with this text as its save. Tabs in the same browser share their best total and their
+// downloads.
+pub fn load(text: Str, browser: Str = "tab") -> BrowserTab {
   tab = open_tab("/", browser: browser)
-  tab.store(:tab, "evening", json.encode(saved))
+  tab.store(:tab, "evening", text)
   tab.reload()
   tab
+}
+
+pub fn resume(saved: Saved, browser: Str = "tab") -> BrowserTab {
+  load(json.encode(saved), browser: browser)
 }
 
 pub fn saved_drinks(take said: List<Text>, is_over: Bool = false) -> Saved {
@@ -76,4 +81,13 @@ pub fn keep_napkin(tab: BrowserTab, button: Str = "Keep the napkin") -> TestFile
   tab.click(button)
   [file] = tab.downloads() else panic("there should be one download")
   file
+}
+
+pub fn expect_in_view(tab: BrowserTab, targets: [Str], height: Int) {
+  wait(1s)
+  for target in targets {
+    for box in tab.bounding_boxes(target) {
+      expect 0.0 <= box.y and box.y + box.height <= F64(height)
+    }
+  }
 }

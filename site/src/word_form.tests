@@ -1,4 +1,5 @@
 import test_tabs { BrowserTab, css, wait }
+import ./helpers { word }
 import ./visits { meet_dot, say, start_count, trail }
 
 with test_tabs
@@ -93,4 +94,17 @@ test "pressing Enter again during the count plays one round, and nobody can leav
   expect tab.is_disabled("Call it a night")
   wait(5s)
   expect trail(tab) == "BEACH 0% COFFEE COCONUT 28% PANCAKE"
+}
+
+test "a tag isn't a word, but it suggests eight that have it, and Enter takes the first" {
+  tab = meet_dot(said: ["beach"])
+  tab.type("Your word", "OCEAN")
+  expect tab.texts(css("[role=option]"))
+    == ["anchor", "compass", "crab", "dolphin", "fish", "island", "lobster", "mermaid"].map(
+      name => "{word(name).picture} {name}"
+    )
+  expect answer_to(tab, "OCEAN")
+    == "That isn't on tonight's menu. Try another word, or pick one below."
+  say(tab, "OCEAN")
+  expect tab.value("Your word") == "anchor" and tab.texts(css(".eyebrow")) == ["Round 2"]
 }
