@@ -62,3 +62,21 @@ test "a dinner that can't have gone that way doesn't come back" {
   expect Saved { ..saved, guess: [:cafe] }.replay() is none
   expect Saved { ..saved, stage: :over, is_over: true, guess: [:cafe] }.replay() is none
 }
+
+test "drinks goes by is_over whatever its stage says, but a match ends it anyway" {
+  (stage, is_over) = (Stage.all[each(0..4)], each(false, true))
+  missed = Saved { ..Saved.of(:dot, helpers.drinks_after(["beach"])), stage, is_over }
+  expect missed.replay()?.stage == if is_over { Stage.over } else { Stage.talking }
+
+  matched = Saved { ..Saved.of(:dot, helpers.drinks_after(["coffee"])), stage, is_over }
+  expect matched.replay()?.stage == :over
+}
+
+test "dinner goes by its stage, and doesn't come back if only is_over says that it has ended" {
+  stage = Stage.all[each(0..4)]
+  guess: List<Tag> = if stage == :over { helpers.dot_loves } else { [] }
+  saved = Saved { ..Saved.of(:dot, helpers.dinner_after(["coffee"])), stage, guess }
+  expect saved.replay()?.stage == stage
+  expect Saved { ..saved, is_over: true }.replay()
+    == if stage == :over { saved.replay() } else { none }
+}
