@@ -16,10 +16,12 @@ pub data Saved {
   said: List<Text> = [],
   // The date's words, which have to come out the same again. Older saves don't have them.
   heard: List<Text>? = none,
+  // Saves from before there was dinner have no `stage`, so this is here for them, and drinks still
+  // goes by it. `stage_reached` makes one answer of the two.
   is_over: Bool = false,
   plan: Plan = :drinks,
-  // The rest only matters at dinner. `waiter` has an entry for each round, and the coming one.
   stage: Stage = :talking,
+  // The rest only matters at dinner. `waiter` has an entry for each round, and the coming one.
   waiter: List<Bool> = [],
   guess: List<Tag> = [],
   // The total beat the browser's best when the guess was handed in.
@@ -27,8 +29,6 @@ pub data Saved {
 }
 
 pub Saved is Json
-
-fn Saved.has_waiter_in(self, at: Int) -> Bool { @waiter.get(at) == true }
 
 pub fn Saved.of(partner: Partner, evening: Evening, was_new_best: Bool = false) -> Saved {
   claim is_record_of(result, evening) and result.is_over == evening.is_over()
@@ -58,9 +58,9 @@ pub fn Saved.replay(self) -> Evening? {
     if could_resume(self, was) { result is not none }
   }
 
-  // Unless the player had left, drinks is over only if the rules ended it.
-  claim if result is some(evening) and @plan == :drinks and not @is_over {
-    evening.is_over() == evening.has_run_its_course()
+  // A save leaves nothing open, so no other evening could have come back from it.
+  claim every was: Evening {
+    if result is some(evening) and could_resume(self, was) { evening == was }
   }
 
   var evening = Evening(collection.all_words, @enthusiasms, plan: @plan)
@@ -113,28 +113,40 @@ fn play_again(edit evening: Evening, name: Str, had_waiter: Bool) -> Bool {
 fn Saved.finish(self, take evening: Evening) -> Evening? {
   proved require is_as_spoken(evening) and evening.plan == @plan
   spec spoken = old evening
-  claim if result is some(now) {
-    has_same_talk(now, spoken)
-      and ends_as(self, now)
-      and (@plan == :dinner or @is_over or now.stage == spoken.stage)
-  }
-
+  claim if result is some(now) { has_same_talk(now, spoken) and ends_as(self, now) }
   claim every was: Evening {
     if has_same_talk(was, spoken) and ends_as(self, was) { result is not none }
   }
 
+  stage = try @stage_reached(evening.stage)
   has_waiter = @has_waiter_in(evening.rounds.size)
-  is_dinner = @plan == :dinner
-  if @stage != :napkin { evening.move_on() }
-  if has_waiter { evening.ask_waiter() }
-  if @is_over or (is_dinner and @stage is :guessing | :over) { evening.leave() }
-  evening.change_guess(@guess)
-  if @stage == :over { evening.hand_in() }
 
-  if evening.has_waiter != has_waiter or evening.guess != @guess { return none }
-  if is_dinner and (evening.stage != @stage or (@is_over and not evening.is_over())) { return none }
+  // These go in the order that a player takes them, since each does nothing out of its turn. The
+  // waiter only comes while there's talk, the guess only opens once the talk has ended, and it
+  // can't be changed after it's handed in.
+  if stage != :napkin { evening.move_on() }
+  if has_waiter { evening.ask_waiter() }
+  if stage is :guessing | :over { evening.leave() }
+  evening.change_guess(@guess)
+  if stage == :over { evening.hand_in() }
+
+  // So a step that the rules don't allow shows up here, as a difference from the save.
+  if evening.stage != stage or evening.has_waiter != has_waiter or evening.guess != @guess {
+    return none
+  }
+
   evening
 }
+
+// How far the player had got. It's none for a dinner whose save contradicts itself.
+fn Saved.stage_reached(self, after_last_word: Stage) -> Stage? {
+  match @plan {
+    :drinks => if @is_over { :over } else { after_last_word }
+    :dinner => if @is_over and @stage != :over { none } else { @stage }
+  }
+}
+
+fn Saved.has_waiter_in(self, at: Int) -> Bool { @waiter.get(at) == true }
 
 // A reload can't lose the evening, or get a different word out of the date, for a past round or
 // for the coming one.

@@ -14,10 +14,18 @@ spec fn is_record_of(saved: Saved, evening: Evening) -> Bool {
 
 // The evening has what the save says of the time since its last round.
 spec fn ends_as(saved: Saved, evening: Evening) -> Bool {
-  (not saved.is_over or evening.is_over())
-    and (saved.plan == :drinks or saved.stage == evening.stage)
+  is_at_saved_stage(saved, evening)
     and evening.has_waiter == saved.has_waiter_in(evening.rounds.size)
     and saved.guess == evening.guess
+}
+
+// Unless the player had left, drinks is over only if the rules ended it. This doesn't ask
+// `stage_reached`, so a slip there can't change both.
+spec fn is_at_saved_stage(saved: Saved, evening: Evening) -> Bool {
+  match saved.plan {
+    :drinks => evening.is_over() == (saved.is_over or evening.has_run_its_course())
+    :dinner => evening.stage == saved.stage and (evening.is_over() or not saved.is_over)
+  }
 }
 
 spec fn could_resume(saved: Saved, evening: Evening) -> Bool {
