@@ -7,6 +7,7 @@
   --night: #22111d;
   --paper: #fbf3e4;
   --ink: #38222a;
+  --faded-ink: #6f5a60;
   --wine: #a8284b;
   background: var(--night);
 }
@@ -41,6 +42,47 @@ h3 {
   font-family: var(--font-sans);
   font-size: 0.85em;
   content: "♥\FE0E";
+}
+
+.framed-card {
+  padding: clamp(1.1rem, 2.4vw, 1.75rem);
+  border-radius: 0.5rem;
+  outline: 1px solid #d8bf98;
+  outline-offset: -0.5rem;
+  background: var(--paper);
+  box-shadow: 0 1rem 3rem rgb(0 0 0 / 0.45);
+  color: var(--ink);
+}
+
+/* The mask tears the bottom edge into teeth. It also hides whatever doesn't fit on the paper. */
+.torn-paper {
+  background: #fffdf8;
+  color: var(--ink);
+  font-family: ui-monospace, Menlo, Consolas, "Liberation Mono", monospace;
+  mask: conic-gradient(from -45deg at bottom, #0000, #000 1deg 89deg, #0000 90deg) 50% / 14px 100%;
+  overflow-wrap: anywhere;
+}
+
+.stamp {
+  width: fit-content;
+  padding: 0.15rem 0.7rem;
+  border: 2px solid;
+  border-radius: 0.3rem;
+  color: var(--wine);
+  font-size: 1rem;
+  font-weight: 700;
+  text-transform: uppercase;
+  rotate: -5deg;
+}
+
+.complaint {
+  margin: 0;
+  color: var(--wine);
+  font-weight: 600;
+}
+
+@keyframes slide-in {
+  from { translate: 0 2rem; opacity: 0 }
 }
 
 /* A printout mustn't catch the napkin half drawn. */

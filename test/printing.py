@@ -22,7 +22,7 @@ PAINT_PARTS = """() => [...document.querySelectorAll(`
   part.style.cssText = `background: rgb(1 2 ${at}); border-radius: 0; box-shadow: none; mask: none`
   const drawing = part.viewBox?.baseVal
   return {
-    name: part.id || part.className || part.localName,
+    name: part.id || part.classList[0] || part.localName,
     shape: drawing ? drawing.height / drawing.width : null,
   }
 })"""
@@ -96,7 +96,7 @@ with Tab() as tab:
     for said in ["beach, honey, lion, sun, trumpet, bell", FOURTEEN]:
         count = said.count(",") + 1
         names = check(tab, f"{count} rounds", drinks(said))
-        assert "napkin" in names and "trail" in names and names.count("receipt light") == count
+        assert "napkin" in names and "trail" in names and names.count("receipt") == count
 
     # Each length of evening puts the ends of the sheets somewhere else.
     for count in [1, 9, 15, 16, 33]:

@@ -44,15 +44,11 @@ h2 {
   list-style: none;
 }
 
-/* The mask tears the bottom edge into teeth. It also hides whatever doesn't fit on the paper. */
 .receipt {
   margin: 0;
   padding: 1.1rem 1.1rem 1.6rem;
-  background: #fffdf8;
-  color: var(--ink);
-  font: 0.8rem / 1.55 ui-monospace, Menlo, Consolas, "Liberation Mono", monospace;
-  mask: conic-gradient(from -45deg at bottom, #0000, #000 1deg 89deg, #0000 90deg) 50% / 14px 100%;
-  overflow-wrap: anywhere;
+  font-size: 0.8rem;
+  line-height: 1.55;
 }
 
 /* A narrow receipt is so long that a tilt could take its ends off the page. */
@@ -63,7 +59,7 @@ h2 {
 
 .occasion {
   margin: 0;
-  color: #6f5a60;
+  color: var(--faded-ink);
   text-align: center;
 }
 
@@ -103,7 +99,7 @@ h3 {
 
 .note {
   margin: 0 0 0.3rem;
-  color: #6f5a60;
+  color: var(--faded-ink);
 }
 
 details,
@@ -114,16 +110,7 @@ summary {
 }
 
 .stamp {
-  width: fit-content;
   margin: 0.8rem auto 0;
-  padding: 0.15rem 0.7rem;
-  border: 2px solid;
-  border-radius: 0.3rem;
-  color: var(--wine);
-  font-size: 1rem;
-  font-weight: 700;
-  text-transform: uppercase;
-  rotate: -5deg;
 }
 
 .course-title {

@@ -52,7 +52,7 @@ view Receipt(number: Int, name: Str, explanation: Explanation) {
   live theirs = explanation.theirs
   live yours = explanation.yours
 
-  <li class="receipt light">
+  <li class="receipt torn-paper light">
     <p class="occasion">
       "Round {number} · "
       if @previous is some(round) {

@@ -1,11 +1,7 @@
-/* The mask tears the bottom edge into teeth. It also hides whatever doesn't fit on the paper. */
 .dinner-bill {
   padding: 1.1rem clamp(1rem, 3vw, 2rem) 1.6rem;
-  background: #fffdf8;
-  color: var(--ink);
-  font: 0.85rem / 1.5 ui-monospace, Menlo, Consolas, "Liberation Mono", monospace;
-  mask: conic-gradient(from -45deg at bottom, #0000, #000 1deg 89deg, #0000 90deg) 50% / 14px 100%;
-  overflow-wrap: anywhere;
+  font-size: 0.85rem;
+  line-height: 1.5;
   break-inside: avoid;
   animation: slide-in 0.6s ease-out;
 }
@@ -25,7 +21,7 @@ h2 {
 
 .occasion {
   margin-bottom: 0.6rem;
-  color: #6f5a60;
+  color: var(--faded-ink);
   text-align: center;
 }
 
@@ -53,7 +49,7 @@ li > :last-child,
 li:not(.subtotal) {
   margin: 0 -0.3rem;
   padding: 0 1.25rem 0 0.3rem;
-  color: #6f5a60;
+  color: var(--faded-ink);
 }
 
 .subtotal {
@@ -78,20 +74,11 @@ li:not(.subtotal) {
 }
 
 .new-best {
-  width: fit-content;
   margin: 0.2rem auto 0.6rem;
-  padding: 0.15rem 0.7rem;
-  border: 2px solid;
-  border-radius: 0.3rem;
-  color: var(--wine);
-  font-size: 1rem;
-  font-weight: 700;
-  text-transform: uppercase;
-  rotate: -5deg;
 }
 
 .best {
-  color: #6f5a60;
+  color: var(--faded-ink);
   text-align: center;
 }
 
@@ -108,8 +95,4 @@ li:not(.subtotal) {
   .grand-total { flex-wrap: wrap }
   .guesses li { display: grid; grid-template-columns: 1fr max-content; gap: 0 0.2rem }
   .guesses span:nth-child(2) { grid-row: 2 }
-}
-
-@keyframes slide-in {
-  from { translate: 0 2rem; opacity: 0 }
 }

@@ -12,7 +12,7 @@ import ./tags { Kind }
 pub view DinnerBill(evening: Evening, name: Str) {
   live total = total_hearts(evening) else panic("only a dinner that's over has this bill")
 
-  <div class="dinner-bill light">
+  <div class="dinner-bill torn-paper light">
     <h2>"The bill, please"</h2>
     <p class="occasion">"Dinner for two, with {name}"</p>
     for course in Course.all {
@@ -33,7 +33,7 @@ pub view DinnerBill(evening: Evening, name: Str) {
       }
     </ul>
     <p class="grand-total"><b>"Total"</b><b class="hearts">"{@total} out of {most_hearts}"</b></p>
-    if referee.shows_new_best { <p class="new-best">"A new best"</p> }
+    if referee.shows_new_best { <p class="new-best stamp">"A new best"</p> }
     if referee.best is some(best) { <p class="best hearts">"Your best: {best}"</p> }
   </div>
 }

@@ -1,13 +1,3 @@
-.guess-card {
-  padding: clamp(1.1rem, 2.4vw, 1.75rem);
-  border-radius: 0.5rem;
-  outline: 1px solid #d8bf98;
-  outline-offset: -0.5rem;
-  background: var(--paper);
-  box-shadow: 0 1rem 3rem rgb(0 0 0 / 0.45);
-  color: var(--ink);
-}
-
 p,
 h2,
 li {
@@ -103,11 +93,6 @@ select {
 .complaint,
 button {
   grid-column: 1 / -1;
-}
-
-.complaint {
-  color: var(--wine);
-  font-weight: 600;
 }
 
 button {

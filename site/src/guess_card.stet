@@ -13,7 +13,7 @@ pub view GuessCard() {
   live guess = referee.seen.guess
   live name = referee.seen.partner.title
 
-  <section class="guess-card light" aria-label="The guess">
+  <section class="guess-card framed-card light" aria-label="The guess">
     <h2>"What does {@name} love?"</h2>
     <p class="intro">
       "You have {hearts_so_far(referee.seen.rounds).with_noun("heart", "hearts")} so far, and each "

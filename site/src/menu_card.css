@@ -1,13 +1,6 @@
 .menu-card {
   display: grid;
   gap: 0.75rem;
-  padding: clamp(1.1rem, 2.4vw, 1.75rem);
-  border-radius: 0.5rem;
-  outline: 1px solid #d8bf98;
-  outline-offset: -0.5rem;
-  background: var(--paper);
-  box-shadow: 0 1rem 3rem rgb(0 0 0 / 0.45);
-  color: var(--ink);
 }
 
 p,
@@ -66,7 +59,7 @@ h3 {
   align-content: start;
   gap: 0 0.65rem;
   min-height: 2.6rem;
-  color: #6f5a60;
+  color: var(--faded-ink);
   font-size: 0.85rem;
 }
 

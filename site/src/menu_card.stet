@@ -43,7 +43,7 @@ pub view MenuCard() {
     Window.focus("say")
   }
 
-  <section class="menu-card light" aria-label="Your turn">
+  <section class="menu-card framed-card light" aria-label="Your turn">
     if @rounds.is_empty() { <PlanChoice/> }
     <p class="eyebrow">
       if @course is some(course) { "{course.title} · " }

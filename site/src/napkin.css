@@ -25,10 +25,6 @@ svg {
   }
 }
 
-@keyframes slide-in {
-  from { translate: 0 2rem; opacity: 0 }
-}
-
 @keyframes draw {
   from { stroke-dashoffset: 1 }
 }

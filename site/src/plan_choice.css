@@ -25,7 +25,7 @@ button[aria-pressed="true"] {
 
 small {
   margin-top: 0.25rem;
-  color: #6f5a60;
+  color: var(--faded-ink);
   font-size: 0.8rem;
 }
 

@@ -44,7 +44,7 @@ text {
 
 .bubble small {
   display: block;
-  color: #6f5a60;
+  color: var(--faded-ink);
   font: 400 max(2cqw, 0.65rem) var(--font-sans);
 }
 

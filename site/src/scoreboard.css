@@ -15,7 +15,7 @@ div + div {
 }
 
 dt {
-  color: light-dark(#6f5a60, #d3b9b6);
+  color: light-dark(var(--faded-ink), #d3b9b6);
   font-size: 0.75rem;
   font-weight: 400;
 }

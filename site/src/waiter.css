@@ -15,7 +15,7 @@ svg {
 p {
   max-width: 19rem;
   margin: 0;
-  color: #6f5a60;
+  color: var(--faded-ink);
 }
 
 button {

@@ -15,9 +15,3 @@ form button {
 form button {
   padding-inline: 1.5rem;
 }
-
-.complaint {
-  margin: 0;
-  color: var(--wine);
-  font-weight: 600;
-}
