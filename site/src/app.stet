@@ -61,11 +61,7 @@ view Masthead() {
   <header>
     <h1>"Saying the Same Thing"</h1>
     if referee.seen.stage is :talking | :napkin and not referee.seen.rounds.is_empty() {
-      <button
-        class="ghost"
-        disabled={tonight.countdown is not none}
-        on.click={tonight.ask_to_leave()}
-      >
+      <button class="ghost" disabled={tonight.is_counting} on.click={tonight.ask_to_leave()}>
         "Call it a night"
       </button>
     }

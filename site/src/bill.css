@@ -97,7 +97,7 @@ h3 {
   font-size: 1rem;
 }
 
-.note {
+.footnote {
   margin: 0 0 0.3rem;
   color: var(--faded-ink);
 }

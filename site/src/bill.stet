@@ -64,7 +64,7 @@ view Receipt(number: Int, name: Str, explanation: Explanation) {
     <h3 class="theirs">"{@theirs.word.picture} {@theirs.word.shouted()}"</h3>
     <Items tally={@theirs} name={name} previous={@previous}/>
     if explanation.runner_up is some(rival) {
-      <p class="note">
+      <p class="footnote">
         if rival.score == @theirs.score {
           "{rival.word.shouted()} also scored {rival.score}, but comes later in the alphabet."
         } else {
@@ -73,7 +73,7 @@ view Receipt(number: Int, name: Str, explanation: Explanation) {
       </p>
     }
     if explanation.untilted is some(word) {
-      <p class="note">"With no enthusiasms, {name} would have said {word.shouted()}."</p>
+      <p class="footnote">"With no enthusiasms, {name} would have said {word.shouted()}."</p>
     }
     if @yours.word == @theirs.word {
       <p class="stamp">"You said it too"</p>
@@ -103,7 +103,7 @@ view Items(tally: Tally, name: Str, previous: Round?) {
 
 fn wording(reason: Reason, name: Str, previous: Round?) -> Text {
   match reason {
-    :strongest_link(side) => "best link to {last_word(side, previous)}"
+    :best_link(side) => "best link to {last_word(side, previous)}"
     :link(side) => "link to {last_word(side, previous)}"
     :enthusiasm => "{name} loves it"
     :hunch(mentions) => "in {mentions} of your words"

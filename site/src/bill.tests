@@ -29,7 +29,7 @@ test "the first receipt has only enthusiasms, and owns up to a tie" {
   expect items(tab, 1)
     == "cafe | Dot loves it | 3 | waking | Dot loves it | 3 | black | Dot loves it | 3 | "
       + "busy | Dot loves it | 3 | Total | 12"
-  expect on_receipt(tab, 1, ".note")
+  expect on_receipt(tab, 1, ".footnote")
     == ["NEWSPAPER also scored 12, but comes later in the alphabet."]
 }
 
@@ -50,7 +50,7 @@ test "a receipt itemizes links by the word that they lead to, for both players' 
     ].join(" | ")
 
   // COCONUT and CROISSANT both score 33, and nothing but PANCAKE scores more.
-  expect on_receipt(tab, 2, ".note") == ["Runner-up: COCONUT, with 33."]
+  expect on_receipt(tab, 2, ".footnote") == ["Runner-up: COCONUT, with 33."]
   tab.click("Your COCONUT: 33, ranked #2")
   expect on_receipt(tab, 2, "details li > b:last-child") == ["12", "4", "3", "12", "2", "33"]
 }
@@ -72,7 +72,8 @@ test "a receipt says when enthusiasms changed the date's mind" {
   })
 
   expect on_receipt(tab, 2, "h3") == ["🥥 COCONUT"]
-  expect on_receipt(tab, 2, ".note").last() == "With no enthusiasms, Otto would have said PANCAKE."
+  expect on_receipt(tab, 2, ".footnote").last()
+    == "With no enthusiasms, Otto would have said PANCAKE."
 }
 
 // The lines that a receipt should have for this tally, worded as the player reads them.
@@ -80,8 +81,8 @@ fn expected_lines(tally: Tally, previous: Round?) -> List<Text> {
   (yours, theirs) = (previous?.yours.shouted() else "", previous?.theirs.shouted() else "")
   lines = tally.credits.map(credit => {
     reason: Text = match credit.reason {
-      :strongest_link(:yours) => "best link to {yours}"
-      :strongest_link(:theirs) => "best link to {theirs}"
+      :best_link(:yours) => "best link to {yours}"
+      :best_link(:theirs) => "best link to {theirs}"
       :link(:yours) => "link to {yours}"
       :link(:theirs) => "link to {theirs}"
       :enthusiasm => "Pearl loves it"
@@ -110,16 +111,16 @@ test "every receipt of a long evening has all of its explanation, for both playe
     expect on_receipt(tab, number, "h3") == ["{round.theirs.picture} {round.theirs.shouted()}"]
     expect items(tab, number) == expected_lines(explanation.theirs, previous).join(" | ")
 
-    notes = on_receipt(tab, number, ".note")
+    footnotes = on_receipt(tab, number, ".footnote")
     second = explanation.runner_up else panic("there are words left")
-    expect notes[0]
+    expect footnotes[0]
       == if second.score == explanation.theirs.score {
         "{second.word.shouted()} also scored {second.score}, but comes later in the alphabet."
       } else {
         "Runner-up: {second.word.shouted()}, with {second.score}."
       }
 
-    expect notes.get(1) == explanation.untilted.map(
+    expect footnotes.get(1) == explanation.untilted.map(
       word => "With no enthusiasms, Pearl would have said {word.shouted()}."
     )
 

@@ -49,7 +49,7 @@ test "each course has its napkin and its receipts, and its first receipt has no 
   expect tab.texts(css("{chef} > .items li > *")).join(" | ")
     == "cafe | Dot loves it | 3 | busy | Dot loves it | 3 | cafe | in 2 of your words | 1 | "
       + "white | in 2 of your words | 1 | Total | 8"
-  expect tab.texts(css("{chef} .note")).first()
+  expect tab.texts(css("{chef} .footnote")).first()
     == "COMPUTER also scored 8, but comes later in the alphabet."
 
   file = keep_napkin(tab, button: css(".course-main button"))

@@ -3,7 +3,7 @@ import ./courses { most_misses }
 import ./hearts {
   guess_hearts, least_match_hearts, match_hearts, miss_price, most_hearts, waiter_price,
 }
-import ./scoring { enthusiasm_points, most_hunch_points, strongest_link_factor }
+import ./scoring { best_link_factor, enthusiasm_points, most_hunch_points }
 import ./tags { Kind }
 
 pub view Help(on.close) {
@@ -53,7 +53,7 @@ pub view Help(on.close) {
         <b>"Links. "</b>
         "A tag that's shared with one of the last two words earns {Kind.place.weight} for a place, "
         "{Kind.use.weight} for a use, {Kind.mood.weight} for a mood and {Kind.color.weight} for a "
-        "color. If a word links to both, its best link to each counts {strongest_link_factor} times."
+        "color. If a word links to both, its best link to each counts {best_link_factor} times."
       </li>
       <li>
         <b>"Enthusiasms. "</b>

@@ -128,12 +128,12 @@ view Miss(round: Round, stop: Stop, note: Note?) {
     align={:start}
     pen={red_pen}
   />
-  if note is some(reason) {
+  if note is some(their_note) {
     // A long word shrinks to fit, and its note has to stay the smaller of the two.
     word = write(round.theirs.name)
-    <g class="jotting">
+    <g class="note">
       <Scrawl
-        text={jotted(reason)}
+        text={jotted(their_note)}
         x={stop.theirs + 32}
         y={stop.y + 17}
         size={min(9.5, 0.85 * word.height * word.scale_for(word_size, @their_room))}
@@ -163,9 +163,9 @@ view Meeting(round: Round, stop: Stop, note: Note?) {
     <text y="13" font-size="32" text-anchor="middle" fill="#000">{round.yours.picture}</text>
   </g>
   <Scrawl text={round.yours.name} x={stop.yours} y={stop.y + 76} size={22} pen={red_pen}/>
-  if note is some(reason) {
-    <g class="jotting">
-      <Scrawl text={jotted(reason)} x={stop.yours} y={stop.y + 103} size={11} pen={red_pen}/>
+  if note is some(their_note) {
+    <g class="note">
+      <Scrawl text={jotted(their_note)} x={stop.yours} y={stop.y + 103} size={11} pen={red_pen}/>
     </g>
   }
 }

@@ -13,7 +13,7 @@ const their_line = css(`.pen-line[stroke="#b0234a"]`)
 
 // This passes over the notes, since one may name the same tag as the pencil does.
 fn pen_of(tab: BrowserTab, text: Str) -> Text? {
-  tab.attribute(css("#napkin g[aria-label='{text}']:not(.jotting > *)"), "stroke")
+  tab.attribute(css("#napkin g[aria-label='{text}']:not(.note > *)"), "stroke")
 }
 
 fn is_written(tab: BrowserTab, text: Str, x: Int, y: Int) -> Bool {
@@ -105,13 +105,13 @@ test "a long evening's napkin has every round in its place, and a heart where th
 // Each round's note as it's written in the date's pen, or "none".
 fn notes_on(tab: BrowserTab, id: Str) -> List<Text> {
   List.filled_by(tab.count(css("#{id} .stop")), at => {
-    note = css("#{id} :nth-child({at + 1} of .stop) .jotting > [stroke='{red_pen}']")
+    note = css("#{id} :nth-child({at + 1} of .stop) .note > [stroke='{red_pen}']")
     if tab.count(note) == 0 { "none" } else { tab.attribute(note, "aria-label") else "" }
   })
 }
 
 fn notes_in(file: Str) -> List<Text> {
-  file.split_text(`class="jotting`).list()[1..].map(rest => {
+  file.split_text(`class="note`).list()[1..].map(rest => {
     label = rest.cut_text(`aria-label="`).1 else panic("a note has a label")
     Text(label.cut('"').0)
   })
@@ -120,7 +120,7 @@ fn notes_in(file: Str) -> List<Text> {
 test "the date's words have notes and yours don't, and a screen reader hears each after its word" {
   tab = meet_dot(said: ["beach"])
   say(tab, "pancake")
-  expect notes_on(tab, "napkin") == ["black ♥", "cafe ♥"] and tab.count(css(".jotting")) == 2
+  expect notes_on(tab, "napkin") == ["black ♥", "cafe ♥"] and tab.count(css(".note")) == 2
   expect tab.name_of(css("#napkin"))
     == "A napkin sketch of both trails: beach and coffee (note: black, which Dot loves), "
       + "then pancake and pancake (note: cafe, which Dot loves)"

@@ -52,7 +52,7 @@ fn trail_boxes(rounds: [Round]) -> List<BoundingBox> {
 fn expect_clear_notes(tab: BrowserTab, rounds: [Round]) {
   paper = boxes(tab, "#napkin")[0]
   ink = boxes(tab, "#napkin g[aria-label], #napkin g:has(> text)") + trail_boxes(rounds)
-  for note in boxes(tab, ".jotting") {
+  for note in boxes(tab, ".note") {
     // The quilted border takes 17 from each side.
     expect note.x > 17.0 and note.x + note.width < paper.width - 17.0
     expect note.y > 17.0 and note.y + note.height < paper.height - 17.0
@@ -89,7 +89,7 @@ test "a note stays small, on the paper and in the clear, in the tightest spots" 
 
   written = "#napkin [aria-label='{word}']"
   words_letter = boxes(tab, "{written} > path")[0]
-  notes_letter = boxes(tab, "{written} + .jotting > [aria-label='{note}'] > path")[0]
+  notes_letter = boxes(tab, "{written} + .note > [aria-label='{note}'] > path")[0]
   expect notes_letter.height < 0.9 * words_letter.height
 }
 

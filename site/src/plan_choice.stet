@@ -16,7 +16,7 @@ pub view PlanChoice() {
           type="button"
           aria-pressed={plan == referee.seen.plan}
           aria-describedby="about-{plan.name}"
-          disabled={tonight.countdown is not none}
+          disabled={tonight.is_counting}
           on.click={referee.switch_to(plan)}
         >
           {plan.title}

@@ -4,48 +4,49 @@ import ./partners { Partner }
 
 pub const heart = "M0 9C-16 -2 -10 -14 0 -6C10 -14 16 -2 0 9Z"
 
-// `closeness` is that of the last round or the guess, and is none while there's nothing to answer.
-pub view Portrait(partner: Partner, closeness: Percent?, is_counting: Bool) {
+// `pleasure` is how close the last round was, or how much of the guess was right. It's none while
+// there's nothing to answer.
+pub view Portrait(partner: Partner, pleasure: Percent?, is_counting: Bool) {
   <g class="portrait {partner.name}">
     <path class="outfit" d="M-112 230C-112 130 -80 108 0 108C80 108 112 130 112 230Z"/>
     <rect class="casing-shade" x="-26" y="84" width="52" height="34" rx="10"/>
     <Neckwear partner={partner}/>
-    <g class="head" class.giddy={closeness == 100} class.braced={is_counting}>
+    <g class="head" class.giddy={pleasure == 100} class.braced={is_counting}>
       <rect class="casing-shade" x="-104" y="-80" width="208" height="178" rx="32"/>
       <rect class="casing" x="-104" y="-84" width="208" height="174" rx="32"/>
       <rect class="screen" x="-86" y="-66" width="172" height="128" rx="24"/>
       <path class="glare" d="M-74 -28V-40Q-74 -54 -60 -54H-44"/>
       <path class="slot" d="M30 76H76"/>
       <circle class="lamp" cx="-70" cy="76" r="3.5"/>
-      <Face closeness={closeness} is_counting={is_counting}/>
+      <Face pleasure={pleasure} is_counting={is_counting}/>
       <Headwear partner={partner}/>
     </g>
   </g>
 }
 
-view Face(closeness: Percent?, is_counting: Bool) {
-  live spread = smile(closeness else 0)
+view Face(pleasure: Percent?, is_counting: Bool) {
+  live spread = smile(pleasure else 0)
 
   for x in [-38, 38] {
     <ellipse class="blush" cx={x * 8 / 5} cy="6" rx="13" ry="7" opacity={0.1 + 0.8 * @spread}/>
     <g transform="translate({x} -22)">
-      if closeness == 100 {
+      if pleasure == 100 {
         <path class="heart-eye" d={heart}/>
       } else if is_counting {
         <path class="line" d={if x < 0 { "M-8 -8L7 0L-8 8" } else { "M8 -8L-7 0L8 8" }}/>
-      } else if (closeness else 0) >= 50 {
+      } else if (pleasure else 0) >= 50 {
         <path class="line" d="M-11 5Q0 -13 11 5"/>
       } else {
         <rect class="eye" x="-6.5" y="-12" width="13" height="24" rx="6.5"/>
       }
     </g>
   }
-  if closeness is none {
+  if pleasure is none {
     <path class="line" d="M-25 24q5 -6 10 0t10 0t10 0t10 0t10 0"/>
   } else {
     <path class="mouth" d={mouth(@spread)}/>
   }
-  if (closeness else 0) == 0 {
+  if (pleasure else 0) == 0 {
     <path class="sweat" d="M68 -50q-9 13 -6 18a7 7 0 0 0 12 0q3 -5 -6 -18Z"/>
   }
 }

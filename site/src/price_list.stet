@@ -41,7 +41,7 @@ pub spec fn is_best_link(tag: Tag, side: Side, word: Word, outlook: Outlook) -> 
 pub spec fn is_earned(credit: Credit, word: Word, outlook: Outlook) -> Bool {
   tag = credit.tag
   word.tags.has(tag) and match credit.reason {
-    :strongest_link(side) => leads_to(tag, side, outlook)
+    :best_link(side) => leads_to(tag, side, outlook)
       and is_best_link(tag, side, word, outlook)
       and credit.points == 3 * link_points(tag)
     :link(side) => leads_to(tag, side, outlook)

@@ -30,8 +30,8 @@ pub view Scene() {
       <g transform="translate(320 164)">
         <Portrait
           partner={referee.seen.partner}
-          closeness={@pleasure}
-          is_counting={tonight.countdown is not none}
+          pleasure={@pleasure}
+          is_counting={tonight.is_counting}
         />
       </g>
       <Table round_count={@rounds.size}/>

@@ -7,14 +7,14 @@ import ./rounds { Round }
 import ./tags { Tag }
 import ./words { Word }
 
-pub const strongest_link_factor = 3
+pub const best_link_factor = 3
 pub const enthusiasm_points = 3
 pub const most_hunch_points = 4
 
 pub type Side = yours | theirs
 
 pub type Reason =
-  | strongest_link(Side)  // The weightiest tag in common with that side, if both are reached.
+  | best_link(Side)       // The weightiest tag in common with that side, if both are reached.
   | link(Side)            // Any other tag in common with that side's last word.
   | enthusiasm            // The date loves this tag.
   | hunch(mentions: Int)  // This many of the player's words have had this tag.
@@ -62,24 +62,24 @@ fn links(shared: [Tag], side: Side, is_bridge: Bool) -> List<Credit> {
     is_best = is_bridge and every other in shared { is_as_good(credit.tag, other) }
     credit.tag == shared[at]
       and if is_best {
-        credit.reason == :strongest_link(side) and credit.points == 3 * link_points(credit.tag)
+        credit.reason == :best_link(side) and credit.points == 3 * link_points(credit.tag)
       } else {
         credit.reason == :link(side) and credit.points == link_points(credit.tag)
       }
   }
 
-  strongest = shared.max_by(tag => tag.kind.weight)
-  shared.map(tag => if is_bridge and tag == strongest {
-    Credit { tag, reason: :strongest_link(side), points: tag.kind.weight * strongest_link_factor }
+  best = shared.max_by(tag => tag.kind.weight)
+  shared.map(tag => if is_bridge and tag == best {
+    Credit { tag, reason: :best_link(side), points: tag.kind.weight * best_link_factor }
   } else {
     Credit { tag, reason: :link(side), points: tag.kind.weight }
   })
 }
 
-// When a word reaches both sides, its strongest link to each counts extra. That favors a word
+// When a word reaches both sides, its best link to each counts extra. That favors a word
 // that's between the two over one that's merely very like either of them.
 fn Outlook.links(self, word: Word) -> List<Credit> {
-  claim itemizes(result, word, self, reason => reason is :strongest_link(_) | :link(_))
+  claim itemizes(result, word, self, reason => reason is :best_link(_) | :link(_))
 
   last = last_words(@course, @earlier) else return []
   (yours, theirs) = (shared_with(word, last.yours), shared_with(word, last.theirs))
@@ -99,13 +99,8 @@ fn Outlook.links(self, word: Word) -> List<Credit> {
   spec to_theirs = links(theirs, :theirs, is_bridge)
 
   // Taking one side at a time keeps this proof quick.
-  prove itemizes(to_yours, word, self, reason => reason is :strongest_link(:yours) | :link(:yours))
-  prove itemizes(
-    to_theirs,
-    word,
-    self,
-    reason => reason is :strongest_link(:theirs) | :link(:theirs),
-  )
+  prove itemizes(to_yours, word, self, reason => reason is :best_link(:yours) | :link(:yours))
+  prove itemizes(to_theirs, word, self, reason => reason is :best_link(:theirs) | :link(:theirs))
   links(yours, :yours, is_bridge) + links(theirs, :theirs, is_bridge)
 }
 

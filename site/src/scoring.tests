@@ -3,22 +3,22 @@ import ./helpers { round, word }
 test "a word earns points for links to both last words, and for enthusiasms" {
   outlook = Outlook { enthusiasms: [:brown, :space], earlier: [round("beach", "coffee")] }
   expect outlook.credits(word("coconut")) == [
-    Credit { tag: :seaside, reason: :strongest_link(:yours), points: 12 },
+    Credit { tag: :seaside, reason: :best_link(:yours), points: 12 },
     Credit { tag: :tropics, reason: :link(:yours), points: 4 },
     Credit { tag: :lazy, reason: :link(:yours), points: 3 },
-    Credit { tag: :drinking, reason: :strongest_link(:theirs), points: 12 },
+    Credit { tag: :drinking, reason: :best_link(:theirs), points: 12 },
     Credit { tag: :brown, reason: :link(:theirs), points: 2 },
     Credit { tag: :brown, reason: :enthusiasm, points: 3 },
   ]
   expect outlook.score(word("coconut")) == 36
 }
 
-test "a mood is a stronger link than a color, though it's listed later" {
+test "a mood is a better link than a color, though it's listed later" {
   outlook = Outlook { enthusiasms: [], earlier: [round("cabin", "tractor")] }
   expect outlook.credits(word("bread")) == [
     Credit { tag: :brown, reason: :link(:yours), points: 2 },
-    Credit { tag: :cozy, reason: :strongest_link(:yours), points: 9 },
-    Credit { tag: :farm, reason: :strongest_link(:theirs), points: 12 },
+    Credit { tag: :cozy, reason: :best_link(:yours), points: 9 },
+    Credit { tag: :farm, reason: :best_link(:theirs), points: 12 },
   ]
 }
 

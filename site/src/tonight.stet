@@ -16,10 +16,11 @@ pub var complaint: Text? = none
 // The number that the two of them are counting aloud, just before they speak.
 pub var countdown: Int? = none
 
+pub live is_counting = @countdown is not none
 pub live drafted_word = find_word(all_words, @draft)
 
 pub fn set_draft(text: Str) {
-  if @countdown is not none { return }
+  if @is_counting { return }
   @draft = text
   @complaint = none
 }

@@ -18,7 +18,7 @@ pub view Waiter() {
       <rect x="4" y="53" width="112" height="7" rx="3.5" fill="#b98a4e"/>
     </svg>
     <p>"The waiter has twelve ideas for this round. Tags and the whole menu are free."</p>
-    <button type="button" disabled={tonight.countdown is not none} on.click={referee.ask_waiter()}>
+    <button type="button" disabled={tonight.is_counting} on.click={referee.ask_waiter()}>
       "Ask the waiter " <b>"({waiter_price} hearts)"</b>
     </button>
   </div>

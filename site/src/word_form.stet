@@ -24,7 +24,7 @@ pub view WordForm() {
       disabled={@spent}
       mode={@mode}
       no_options=""
-      readonly={tonight.countdown is not none}
+      readonly={tonight.is_counting}
       on.input={tonight.set_draft(value)}
       on.pick={tonight.set_draft(value.name)}
     >
