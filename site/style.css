@@ -75,6 +75,22 @@ h3 {
   rotate: -5deg;
 }
 
+/* A button that comes with a napkin or a bill. */
+.end-button {
+  max-width: 100%;
+  min-height: 2.6rem;
+  font-size: 1rem;
+  white-space: normal;
+}
+
+.end-button:not(.primary) {
+  background: rgb(255 255 255 / 0.1);
+}
+
+.end-button:not(.primary):hover {
+  background: rgb(255 255 255 / 0.18);
+}
+
 .complaint {
   margin: 0;
   color: var(--wine);

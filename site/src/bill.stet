@@ -2,8 +2,7 @@
 import ./courses { Course, rounds_in }
 import ./evening { Evening }
 import ./explaining { Explanation, Tally, explain }
-import ./farewell { KeepNapkin }
-import ./napkin { Napkin }
+import ./napkin { KeepNapkin, Napkin }
 import ./rounds { Round }
 import ./scoring { Reason, Side }
 
@@ -25,11 +24,11 @@ pub view Bill(evening: Evening, name: Str) {
     for course in Course.all {
       rounds = rounds_in(course, evening.rounds)
       if rounds.is_empty() { continue }
-      id: HtmlName = "napkin-{course.name}"
       <h3 class="course-title">{course.title}</h3>
       <div class="course course-{course.name}">
         <div class="keepsake">
-          <Napkin id={id} rounds={rounds} finished={evening} name={name}/><KeepNapkin id={id}/>
+          <Napkin course={course} rounds={rounds} finished={evening} name={name}/>
+          <KeepNapkin course={course}/>
         </div>
         <Receipts evening={evening} course={course} name={name}/>
       </div>

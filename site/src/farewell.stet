@@ -1,10 +1,9 @@
 // What takes the menu card's place when the evening or a course is over. The buttons go above
 // a napkin, since a long one would push them off the screen.
-import browser
 import ./courses { Course, course_after }
 import ./dinner_bill { DinnerBill }
 import ./evening { Evening }
-import ./napkin { Napkin }
+import ./napkin { KeepNapkin, Napkin }
 import ./referee
 import ./scoreboard { CourseResult }
 import ./tonight
@@ -25,23 +24,23 @@ pub view Farewell(evening: Evening) {
 
 view LastButtons(has_napkin: Bool) {
   <div class="row">
-    <button class="primary" on.click={tonight.meet_someone_new()}>"Another date"</button>
-    if has_napkin { <KeepNapkin id="napkin"/> }
-    <button on.click={Window.scroll_to("bill")}>"Why those words?"</button>
+    <button class="end-button primary" on.click={tonight.meet_someone_new()}>"Another date"</button>
+    if has_napkin { <KeepNapkin/> }
+    <button class="end-button" on.click={Window.scroll_to("bill")}>"Why those words?"</button>
   </div>
 }
 
 pub view CourseEnd(course: Course) {
-  live id: HtmlName = "napkin-{course.name}"
-
   <section aria-label="The napkin">
     <CourseResult course={course}/>
     <div class="row">
-      <button class="primary" on.click={tonight.move_on()}>{onward(course_after(course))}</button>
-      <KeepNapkin id={@id}/>
+      <button class="end-button primary" on.click={tonight.move_on()}>
+        {onward(course_after(course))}
+      </button>
+      <KeepNapkin course={course}/>
     </div>
     <Napkin
-      id={@id}
+      course={course}
       rounds={referee.seen.course_rounds()}
       finished={none}
       name={referee.seen.partner.title}
@@ -53,14 +52,4 @@ table onward(next: Course?) -> Str {
   none           => "On to the guess"
   some(:dessert) => "On to dessert"
   else           => "On to the main"
-}
-
-// The file is named after the napkin's id.
-pub view KeepNapkin(id: HtmlName) {
-  <button on.click={save_napkin(id)}>"Keep the napkin"</button>
-}
-
-fn save_napkin(id: HtmlName) {
-  napkin = document.query_selector("#{id}") else return
-  Files.download(File([XMLSerializer().serialize_to_string(napkin)], "{id}.svg"))
 }

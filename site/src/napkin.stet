@@ -1,6 +1,8 @@
 // The napkin sketch of both trails. Its looks are all in attributes and not in a style sheet, so
 // that it's complete when it's saved as a file.
+import browser
 import ./closeness { closeness, shared_tags }
+import ./courses { Course }
 import ./evening { Evening }
 import ./handwriting { write }
 import ./notes { Note, note_on }
@@ -15,7 +17,7 @@ const pencil: Literal = "#75666a"
 const word_size = 13.0
 
 // The notes give enthusiasms away, so there are none without the `finished` evening.
-pub view Napkin(rounds: [Round], finished: read Evening?, name: Str, id: HtmlName = "napkin") {
+pub view Napkin(rounds: [Round], finished: read Evening?, name: Str, course: Course? = none) {
   live height = napkin_height(rounds)
   live stops = List.filled_by(rounds.size, at => stop_for(rounds, at))
   live route = [start] + @stops
@@ -24,7 +26,7 @@ pub view Napkin(rounds: [Round], finished: read Evening?, name: Str, id: HtmlNam
     List.filled_by(rounds.size, at => read_out(rounds[at], @notes[at], name)).join(", then ")
 
   <svg
-    id={id}
+    id={napkin_id(course)}
     viewBox="0 0 {napkin_width} {@height}"
     role="img"
     aria-label="A napkin sketch of both trails: {@spoken}"
@@ -49,6 +51,20 @@ pub view Napkin(rounds: [Round], finished: read Evening?, name: Str, id: HtmlNam
     }
     <Scrawl text={caption(rounds)} x={middle} y={@height - 32} size={14} pen={pencil}/>
   </svg>
+}
+
+pub view KeepNapkin(course: Course? = none) {
+  <button class="end-button" on.click={save_napkin(napkin_id(course))}>"Keep the napkin"</button>
+}
+
+// A napkin's id is also the name of its file.
+fn napkin_id(course: Course?) -> HtmlName {
+  if course is some(served) { "napkin-{served.name}" } else { "napkin" }
+}
+
+fn save_napkin(id: HtmlName) {
+  napkin = document.query_selector("#{id}") else return
+  Files.download(File([XMLSerializer().serialize_to_string(napkin)], "{id}.svg"))
 }
 
 fn read_out(round: Round, note: Note?, name: Str) -> Text {
