@@ -46,7 +46,9 @@ view Page() {
           :over => if referee.seen.finished is some(evening) { <Farewell evening={evening}/> }
         }
       </div>
-      if referee.seen.stage != :guessing { <Trail rounds={referee.seen.rounds}/> }
+      if referee.seen.stage != :guessing {
+        <Trail plan={referee.seen.plan} rounds={referee.seen.rounds}/>
+      }
     </main>
     if referee.seen.finished is some(evening) {
       <Bill evening={evening} name={referee.seen.partner.title}/>

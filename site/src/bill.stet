@@ -1,5 +1,5 @@
 // The bill, which has a receipt for each round, itemized by tag.
-import ./courses { Course, rounds_in }
+import ./courses { Serving, servings }
 import ./evening { Evening }
 import ./explaining { Explanation, Tally, explain }
 import ./napkin { KeepNapkin, Napkin }
@@ -18,30 +18,30 @@ pub view Bill(evening: Evening, name: Str) {
     <p class="method">
       "Each round, {name} scored every unsaid word by its tags, and sealed the highest."
     </p>
-    if evening.plan == :drinks {
-      <Receipts evening={evening} course={none} name={name}/>
-    }
-    for course in Course.all {
-      rounds = rounds_in(course, evening.rounds)
-      if rounds.is_empty() { continue }
-      <h3 class="course-title">{course.title}</h3>
-      <div class="course course-{course.name}">
-        <div class="keepsake">
-          <Napkin course={course} rounds={rounds} finished={evening} name={name}/>
-          <KeepNapkin course={course}/>
-        </div>
-        <Receipts evening={evening} course={course} name={name}/>
-      </div>
+    match evening.plan {
+      :drinks => <Receipts evening={evening} start={0} count={evening.rounds.size} name={name}/>
+      :dinner => for serving in servings(evening.rounds) {
+        <CourseReceipts evening={evening} serving={serving} name={name}/>
+      }
     }
   </section>
 }
 
-view Receipts(evening: Evening, course: Course?, name: Str) {
+view CourseReceipts(evening: Evening, serving: Serving, name: Str) {
+  <h3 class="course-title">{serving.course.title}</h3>
+  <div class="course course-{serving.course.name}">
+    <div class="keepsake">
+      <Napkin course={serving.course} rounds={serving.rounds} finished={evening} name={name}/>
+      <KeepNapkin course={serving.course}/>
+    </div>
+    <Receipts evening={evening} start={serving.start} count={serving.rounds.size} name={name}/>
+  </div>
+}
+
+view Receipts(evening: Evening, start: Size, count: Size, name: Str) {
   <ol class="receipts">
-    for at, round in evening.rounds key at {
-      if round.course != course { continue }
-      number = rounds_in(course, evening.rounds[..at]).size + 1
-      <Receipt number={number} name={name} explanation={explain(evening, at)}/>
+    for at in start..start + count {
+      <Receipt number={at - start + 1} name={name} explanation={explain(evening, at)}/>
     }
   </ol>
 }

@@ -25,6 +25,38 @@ pub fn rounds_in(course: Course?, rounds: [Round]) -> List<Round> {
   rounds.filter(round => round.course == course)
 }
 
+// A course that has begun, with its rounds. `start` is the first one's position in the evening.
+pub data Serving { key course: Course, start: Size, rounds: List<Round> }
+
+// Divides a dinner into its courses. Drinks has none.
+pub fn servings(rounds: [Round]) -> List<Serving> {
+  // No round of a dinner is lost, repeated, moved or put under another course.
+  claim if every round in rounds { round.course is not none } {
+    result.flat_map(serving => serving.rounds) == rounds
+  }
+
+  claim every serving in result { is_part_of(serving, rounds) }
+
+  var found = List<Serving>()
+  for at, round in rounds {
+    invariant found.flat_map(serving => serving.rounds) == rounds[..at]
+    invariant every serving in found { is_part_of(serving, rounds) }
+    invariant if found.last() is some(last) { last.start + last.rounds.size == at }
+
+    course = round.course else return []
+    if found.last()?.course != course { found.push(Serving { course, start: at, rounds: [] }) }
+    found[found.size - 1].rounds.push(round)
+  }
+
+  found
+}
+
+spec fn is_part_of(serving: Serving, rounds: [Round]) -> Bool {
+  not serving.rounds.is_empty() and every at, round in serving.rounds {
+    round.course == serving.course and rounds.get(serving.start + at) == round
+  }
+}
+
 pub fn misses_in(course: Course, rounds: [Round]) -> Size {
   rounds.count(round => round.course == course and not round.is_match())
 }

@@ -52,3 +52,13 @@ test "leaving dinner leads to the guess, and so does running out of words" {
   short.say(word("beach"))
   expect short.stage == :guessing
 }
+
+fn outline(evening: Evening) -> List<(Course, Size, Size)> {
+  servings(evening.rounds).map(serving => (serving.course, serving.start, serving.rounds.size))
+}
+
+test "dinner has a serving for each course that has begun, and drinks has none" {
+  expect outline(dinner_after([])) == [] and outline(drinks_after(slow_starter)) == []
+  expect outline(dinner_after(three_courses[..2])) == [(:starter, 0, 2)]
+  expect outline(dinner_after(three_courses)) == [(:starter, 0, 2), (:main, 2, 3), (:dessert, 5, 6)]
+}

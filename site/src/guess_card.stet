@@ -1,5 +1,5 @@
 // The card on which the player works out what their date loves.
-import ./courses { Course, rounds_in }
+import ./courses { servings }
 import ./guessing { of_kind, still_to_guess }
 import ./hearts { guess_hearts, hearts_so_far }
 import ./referee
@@ -48,12 +48,10 @@ pub view GuessCard() {
         "Hand in my guess"
       </button>
     </div>
-    for course in Course.all {
-      rounds = rounds_in(course, referee.seen.rounds)
-      if rounds.is_empty() { continue }
-      <h3>{course.title}</h3>
+    for serving in servings(referee.seen.rounds) {
+      <h3>{serving.course.title}</h3>
       <ol class="clues">
-        for at, round in rounds key at { <Clue round={round} guess={@guess}/> }
+        for at, round in serving.rounds key at { <Clue round={round} guess={@guess}/> }
       </ol>
     }
   </section>

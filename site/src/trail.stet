@@ -1,15 +1,16 @@
 import ./closeness { closeness }
-import ./courses { Course, rounds_in }
+import ./courses { Plan, servings }
 import ./rounds { Round }
 
 // The words so far, none of which may be said again.
-pub view Trail(rounds: [Round]) {
+pub view Trail(plan: Plan, rounds: [Round]) {
   <div class="trails">
-    <Rounds label="Said so far" rounds={rounds_in(none, rounds)}/>
-    for course in Course.all {
-      served = rounds_in(course, rounds)
-      if not served.is_empty() { <h3>{course.title}</h3> }
-      <Rounds label="Said over the {course.name}" rounds={served}/>
+    match plan {
+      :drinks => <Rounds label="Said so far" rounds={rounds}/>
+      :dinner => for serving in servings(rounds) {
+        <h3>{serving.course.title}</h3>
+        <Rounds label="Said over the {serving.course.name}" rounds={serving.rounds}/>
+      }
     }
   </div>
 }
