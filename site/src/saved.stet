@@ -154,9 +154,6 @@ pub proof fn comes_back_the_same(partner: Partner, was: Evening) {
   require was.menu == collection.all_words
 
   claim Saved.of(partner, was).replay() == was
-
-  spec saved = Saved.of(partner, was)
-  if saved.replay() is some(now) { keeps_step(saved, now, was) }
 }
 
 // The collection may have changed since an evening was saved. Whatever menu it was played from,
